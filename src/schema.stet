@@ -1,0 +1,92 @@
+// A frame schema, which says how each sender lays out its frames, and what a frame holds by it.
+import json { Json }
+
+pub const max_frame_bytes = 1024
+const max_senders = 256
+
+const name_characters =
+  ascii_set_where(c => c is 'a'..='z' | 'A'..='Z' | '0'..='9' | '_' | '-' | '.')
+
+// A sender's name can be printed in a report as it is.
+pub fn is_sender_name(name: [u8]) -> Bool {
+  1 <= name.size <= 64 and name.all(c => name_characters.has(c))
+}
+
+pub type SenderName = Text where is_sender_name(it), "must be 1 to 64 letters, digits, _, - or ."
+pub type FrameLength = Int where 2 <= it <= max_frame_bytes
+pub type BytePosition = Int where 0 <= it < max_frame_bytes
+pub type Nibble = low | high
+pub type Counter = Int where 0 <= it <= 15
+
+pub data Sender {
+  name: SenderName,
+  length: FrameLength,
+  checksum_byte: BytePosition,
+  counter_byte: BytePosition,
+  counter_nibble: Nibble = :low,
+}
+  where checksum_byte < length and counter_byte < length and checksum_byte != counter_byte,
+    "must have its checksum and its counter in different bytes of the frame"
+
+pub type Senders = List<Sender>
+  where 1 <= it.size <= max_senders and has_distinct_names(it),
+    "must be 1 to 256 senders with different names"
+
+pub data Schema { senders: Senders }
+pub Schema is Json
+
+fn has_distinct_names(senders: [Sender]) -> Bool {
+  senders.all(sender => senders.count(other => other.name == sender.name) == 1)
+}
+
+pub fn checksum(bytes: [u8]) -> u8 {
+  claim result == 255 - bytes.sum() % 256
+
+  var sum: u8 = 0
+  for at, byte in bytes {
+    invariant sum == bytes[..at].sum() % 256
+
+    sum = sum +% byte
+  }
+
+  ~sum
+}
+
+// The checksum that this frame should carry, which covers every byte but the checksum's own.
+pub fn Sender.checksum_for(self, frame: [u8]) -> u8 {
+  require frame.size == @length
+  claim result == 255 - (frame[..@checksum_byte].sum() + frame[@checksum_byte + 1..].sum()) % 256
+
+  var others = copy frame
+  others[@checksum_byte] = 0
+  checksum(others)
+}
+
+// Returns none if the frame is too short to have a counter.
+pub fn Sender.counter_in(self, frame: [u8]) -> Counter? {
+  claim (result is none) == (frame.size <= @counter_byte)
+  claim if result is some(counter) {
+    counter
+      == if @counter_nibble is :low { frame[@counter_byte] % 16 } else { frame[@counter_byte] / 16 }
+  }
+
+  byte = try frame.get(@counter_byte)
+  match @counter_nibble {
+    :low => Int(byte & 0x0f)
+    :high => Int(byte >> 4)
+  }
+}
+
+// The frame with its counter and its checksum set to 0, which leaves the data that it carries.
+pub fn Sender.payload_of(self, frame: [u8]) -> List<u8> {
+  require @counter_byte < frame.size
+
+  var payload = copy frame
+  payload[@counter_byte] &= match @counter_nibble {
+    :low => 0xf0
+    :high => 0x0f
+  }
+
+  if @checksum_byte < payload.size { payload[@checksum_byte] = 0 }
+  payload
+}
