@@ -1,0 +1,50 @@
+// Takes each frame as its counter and one byte of payload, and returns the faults by position.
+fn faults(frames: [(Int, Int)]) -> List<(Int, CounterFault)> {
+  var history = History(), found = List<(Int, CounterFault)>()
+  for at, (counter, byte) in frames {
+    if history.follow(counter, [u8(byte)]) is some(fault) { found.push((at, fault)) }
+  }
+
+  found
+}
+
+// A sender's frames from number `from` up to `to`, whose data comes round every `period` frames.
+fn sent(from: Int, to: Int, period: Int) -> List<(Int, Int)> {
+  List.filled_by(to - from, i => ((from + i) % 16, (from + i) % period))
+}
+
+test "a counter may start anywhere and wrap, whatever the data does" {
+  start = each(0..16)
+  expect faults(sent(start, start + 50, period: each(1, 2, 16, 251))).is_empty()
+}
+
+test "a gap of k steps is k-1 drops, even if the frame after it was seen a lap ago" {
+  (last, k, period) = (each(16..32), each(2..16), each(1, 2, 4, 16, 251))
+  frames = sent(0, last + 1, period) + sent(last + k, last + k + 20, period)
+  expect faults(frames) == [(last + 1, :gap(from: last % 16, dropped: k - 1))]
+}
+
+test "a steady sender's long gap is a gap in its first lap too" {
+  expect faults(sent(0, 8, period: 1) + sent(18, 30, period: 1))
+    == [(8, :gap(from: 7, dropped: 10))]
+}
+
+test "a repeated counter is a replay if the payload is the same, and otherwise stuck" {
+  expect faults([(15, 7), (15, 7), (15, 7), (0, 7)]) == [(1, :replay), (2, :replay)]
+  expect faults([(3, 7), (3, 8), (3, 8), (4, 8)]) == [(1, :stuck), (2, :replay)]
+}
+
+test "a copy of a frame up to 7 back is one replay, with no drop before or after it" {
+  (last, back) = (each(7..40), each(0..8))
+  frames =
+    sent(0, last + 1, 251) + sent(last - back, last - back + 1, 251) + sent(last + 1, 50, 251)
+  expect faults(frames) == [(last + 1, :replay)]
+}
+
+test "each frame of a replayed burst is a replay" {
+  expect faults(sent(0, 6, 251) + sent(3, 9, 251)) == [(6, :replay), (7, :replay), (8, :replay)]
+}
+
+test "an older counter with a new payload is a gap" {
+  expect faults([(3, 1), (4, 2), (5, 3), (3, 4)]) == [(3, :gap(from: 5, dropped: 13))]
+}
