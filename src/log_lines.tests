@@ -1,0 +1,27 @@
+test "a line has a time, a sender and bytes" {
+  line = each("12.5 brake 00aF", "  12.5\tbrake  00aF ", "\u{feff}12.5 brake 00aF")
+  expect is_frame(line)
+  expect parse(line) == some(Frame { time: "12.5", sender: "brake", bytes: [0x00, 0xaf] })
+}
+
+test "a frame may be empty" {
+  expect parse("7 0x1A0") == some(Frame { time: "7", sender: "0x1A0", bytes: [] })
+}
+
+test "blank lines and comments aren't frames" {
+  expect not is_frame(each("", " \t", "# rig 4", "  #1 brake 00", "\u{feff}# rig 4"))
+}
+
+test "any other line is a frame that can't be read" {
+  line = each(
+    "12.5",
+    "brake 00af",
+    "12. brake 00",
+    "1.2.3 brake 00",
+    "12.5 brake 00a",
+    "12.5 brake 0g",
+    "12.5 brake 00 af",
+    "12.5 br\u{1b}ke 00",
+  )
+  expect is_frame(line) and parse(line) is none
+}
