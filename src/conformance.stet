@@ -1,0 +1,84 @@
+// Checks a log's frames against a schema, one at a time and in order.
+import ./counters { History }
+import ./log_lines { Frame }
+import ./schema { Schema, Sender }
+import ./tally { Faults, FormatFault, SenderTally, Summary, Tally }
+
+type Controller { layout: Sender, history: History, tally: Tally = Tally {} }
+
+pub type Checker {
+  pub readonly frames: Int = 0,
+  total: Tally = Tally {},
+  controllers: List<Controller>,
+  positions: Map<Text, Size>,  // where each name is in `controllers`
+}
+  // Each frame is counted once in the total, and once for its sender if it has one.
+  claim @frames == @total.counted()
+  claim @frames
+    == @controllers.sum(it => it.tally.counted()) + @total.unreadable + @total.unknown_sender
+
+pub fn Checker.new(schema: Schema) -> Checker {
+  claim result.frames == 0
+
+  var positions = Map<Text, Size>()
+  for at, sender in schema.senders { positions[sender.name] = at }
+  controllers = schema.senders.map(layout => Controller { layout, history: History() })
+  Checker { controllers, positions }
+}
+
+// Checks and counts the log's next frame, which is none if it couldn't be read.
+pub fn Checker.check(edit self, frame: Frame?) -> Faults {
+  claim @frames == old @frames + 1
+
+  faults = match frame {
+    none => Faults { format: :unreadable }
+    some(found) => match @positions.get(found.sender) {
+      none => Faults { format: :unknown_sender }
+      some(at) => @controllers[at].check(found.bytes)
+    }
+  }
+
+  @frames += 1
+  @total.add(faults)
+  faults
+}
+
+pub fn Checker.summary(self) -> Summary {
+  claim result.total.counted() == @frames
+  claim result.senders.sum(it => it.tally.counted())
+      + result.total.unreadable
+      + result.total.unknown_sender
+    == @frames
+
+  senders = @controllers.map(it => SenderTally { name: it.layout.name, tally: it.tally })
+  Summary { total: @total, senders }
+}
+
+fn Controller.check(edit self, bytes: [u8]) -> Faults {
+  claim @tally.counted() == (old @tally).counted() + 1
+  claim result.format == format_fault(@layout, bytes)
+
+  var faults = Faults { format: format_fault(@layout, bytes) }
+  if @layout.counter_in(bytes) is some(counter) {
+    faults.counter = @history.follow(counter, @layout.payload_of(bytes))
+  }
+
+  @tally.add(faults)
+  faults
+}
+
+// In a frame of the wrong length, there's no telling which byte was meant as the checksum.
+fn format_fault(layout: Sender, bytes: [u8]) -> FormatFault? {
+  claim (result is some(:wrong_length(_, _))) == (bytes.size != layout.length)
+
+  // With an inverted sum among them, a sound frame's bytes add up to 255.
+  claim (result is none) == (bytes.size == layout.length and bytes.sum() % 256 == 255)
+  claim result is none | some(:wrong_length(_, _)) | some(:bad_checksum(_, _))
+
+  if bytes.size != layout.length {
+    return :wrong_length(found: bytes.size, expected: layout.length)
+  }
+
+  (found, expected) = (bytes[layout.checksum_byte], layout.checksum_for(bytes))
+  if found == expected { none } else { :bad_checksum(found, expected) }
+}
