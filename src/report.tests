@@ -1,0 +1,89 @@
+import ./schema { Sender }
+
+const chassis = Schema {
+  senders: [
+    Sender { name: "brake", length: 3, checksum_byte: 2, counter_byte: 0 },
+    Sender { name: "steer", length: 2, checksum_byte: 1, counter_byte: 0 },
+  ],
+}
+
+fn report_on(log: [u8], chunk_size: Int = 4096) -> Text {
+  var writer = Writer(chassis), text = ""
+  for chunk in log.chunks(chunk_size) { text.add(writer.add(copy chunk)) }
+  text + writer.finish()
+}
+
+const every_fault = """
+  # rig 4
+  0.00 brake 0f11df
+  0.01 steer 07f8
+  0.02 brake 0011ee
+
+  0.03 brake 0011ee
+  0.04 brake 0211ec
+  0.05 brake 0212eb
+  0.06 steer 0800
+  0.07 steer 0cf300
+  0.08 horn 00
+  ???
+  """
+
+test "the report lists each fault with its frame number, however the log is split" {
+  log = every_fault.replace("\n", each("\n", "\r\n")) + each("", "\n")
+  expect report_on(log, chunk_size: each(1, 7, 4096)) == """
+    frame 4, line 6, time 0.03, brake: replay
+    frame 5, line 7, time 0.04, brake: 1 frame dropped after counter 0
+    frame 6, line 8, time 0.05, brake: stuck counter, repeated with a different payload
+    frame 7, line 9, time 0.06, steer: bad checksum, 00 instead of f7
+    frame 8, line 10, time 0.07, steer: wrong length, 3 bytes instead of 2
+    frame 8, line 10, time 0.07, steer: 3 frames dropped after counter 8
+    frame 9, line 11, time 0.08, horn: unknown sender
+    frame 10, line 12: unreadable
+
+    Tally
+    sender   frames  ok  unreadable  unknown  length  checksum  replay  stuck  after-gap  dropped
+    brake         5   2           0        0       0         0       1      1          1        1
+    steer         3   1           0        0       1         1       0      0          0        3
+    (other)       2   0           1        1       0         0       0      0          0        0
+    (total)      10   3           1        1       1         1       1      1          1        4
+
+    Result: faults in 7 of 10 frames
+
+    """
+}
+
+test "a log only conforms if every sender is in it" {
+  expect report_on("# nothing\n").ends_with("Result: the log has no frames\n")
+  expect report_on("0 steer 00ff").ends_with("no faults in 1 frame, but 1 sender sent nothing\n")
+  clean = report_on("0 steer 00ff\n1 brake 0000ff")
+  expect clean.starts_with("none\n") and clean.ends_with("conforms, with no faults in 2 frames\n")
+}
+
+test "a line that's too long is one unreadable frame" {
+  long = "x".repeat(max_line_bytes * 2)
+  text = report_on("{long}\n0 steer 00ff\n{long}", chunk_size: each(1000, 1_000_000))
+  expect text.starts_with("frame 1, line 1: unreadable\nframe 3, line 3: unreadable\n\n")
+  expect text.ends_with("faults in 2 of 3 frames\n")
+}
+
+type Piece = frame | comment_mark | newline | blank | byte(u8)
+type ChunkSize = Int where 1 <= it <= 50
+
+test "whatever a log holds, each frame is tallied once" (pieces: List<Piece>, size: ChunkSize) {
+  var log = List<u8>()
+  for piece in pieces {
+    match piece {
+      :frame => log.extend("0 steer 00ff")
+      :comment_mark => log.push('#')
+      :newline => log.push('\n')
+      :blank => log.push(' ')
+      :byte(byte) => log.push(byte)
+    }
+  }
+
+  var writer = Writer(chassis)
+  for chunk in log.chunks(size) { _ = writer.add(copy chunk) }
+  _ = writer.finish()
+  lines = log.split('\n').list().map(line => line.trim())
+  expect writer.summary().total.frames() == lines.count(line => line.size > 0 and line[0] != '#')
+}
