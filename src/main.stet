@@ -10,11 +10,14 @@ import server/http
 import server/members
 import server/saved_state
 import ./accounts
+import ./outbox { Outbox }
 import ./state { database }
 import ./teams
 
-fn add_routes(edit router: http.Router<Text>) {
-  accounts.add_routes(edit router)
+fn add_routes(edit router: http.Router<Text>, outbox: Outbox) {
+  from outbox
+
+  accounts.add_routes(edit router, outbox)
   teams.add_routes(edit router)
   router.health("/healthz", () => true)
 }
@@ -31,7 +34,9 @@ fn main() {
 
   // Check the settings first, since opening the data may upgrade it, and that can't be undone.
   http_config.validate(host)
-  with saved_state.Store = database.open() {
+  mailer = outbox.from_settings()
+  options = saved_state.Options { members: members.Options { names: :confirmed_emails } }
+  with saved_state.Store = database.open(options) {
     cores.each(config.core_count(port), _ => {
       http.serve(
         host,
@@ -39,7 +44,7 @@ fn main() {
         http_config,
         sign_in,
         http.coded_errors,
-        add_routes,
+        router => add_routes(edit router, mailer),
         store: database.upkeep(),
       )
     })

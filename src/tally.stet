@@ -28,18 +28,35 @@ pub Tally is Json
 pub fn Tally.frames(self) -> Int {
   claim result == @counted()
 
-  @ok + @unreadable + @unknown_sender + @wrong_length + @bad_checksum + @replay + @stuck_counter + @after_gap
+  @ok
+    + @unreadable
+    + @unknown_sender
+    + @wrong_length
+    + @bad_checksum
+    + @replay
+    + @stuck_counter
+    + @after_gap
 }
 
 pub spec fn Tally.counted(self) -> Int {
-  [@ok, @unreadable, @unknown_sender, @wrong_length, @bad_checksum, @replay, @stuck_counter, @after_gap].sum()
+  [
+    @ok,
+    @unreadable,
+    @unknown_sender,
+    @wrong_length,
+    @bad_checksum,
+    @replay,
+    @stuck_counter,
+    @after_gap,
+  ].sum()
 }
 
 // Counts a frame once. If it has two faults, that's under the one in its format.
 pub fn Tally.add(edit self, faults: Faults) {
   claim @counted() == (old self).counted() + 1
   claim @ok == old @ok + if faults.format is none and faults.counter is none { 1 } else { 0 }
-  claim @dropped == old @dropped + if faults.counter is some(:gap(_, dropped)) { dropped } else { 0 }
+  claim @dropped
+    == old @dropped + if faults.counter is some(:gap(_, dropped)) { dropped } else { 0 }
 
   match (faults.format, faults.counter) {
     (some(:unreadable), _) => @unreadable += 1
