@@ -1,5 +1,6 @@
 // These tests run the real server on a simulated network, disk and clock.
 import json
+import tasks
 import server/access_test { Customer }
 import server/request_search
 import server/scenarios {
@@ -61,10 +62,59 @@ test "an engineer starts up to 20 teams, each with a name of one line" with scen
   })
 }
 
+// Returns the new team's path.
+fn start_team(founder: TestClient) -> Text {
+  id = founder.post("/teams", json.object().put("name", "{founder.name}'s team").finish())
+    .text_at("id")
+  "/teams/{id}"
+}
+
+// Returns the path that removes them again.
+fn add_engineer(by: TestClient, team: Str, name: Str) -> Text {
+  added = by.post("{team}/engineers", json.object().put("email", "{name}@example.com").finish())
+  "{team}/engineers/{added.text_at("id")}"
+}
+
+test "a colleague is in the team from when they're added until they're removed" with scenarios {
+  with_server(() => {
+    (ann, bo) = (sign_up("ann"), sign_up("bo"))
+    team = start_team(ann)
+    expect bo.post("{team}/engineers", `{"email":"bo@example.com"}`).status() == 404
+    expect ann.post("{team}/engineers", `{"email":"nobody@example.com"}`).status() == 404
+
+    bo_in_team = add_engineer(ann, team, "bo")
+    expect add_engineer(ann, team, "Bo") == bo_in_team
+    expect bo.get("/teams").text_at("items.0.name") == "ann's team"
+    expect bo.get("{team}/engineers").int_at("items.size") == 2
+
+    expect ann.delete(bo_in_team).status() == 204
+    expect bo.get("{team}/engineers").status() == 404
+    expect bo.get("/teams").int_at("items.size") == 0
+  })
+}
+
+test "when a team's last two engineers leave at once, one has to stay" with scenarios {
+  with_server(() => {
+    people = [sign_up("ann"), sign_up("bo")]
+    team = start_team(people[0])
+    paths = people.map(person => add_engineer(people[0], team, person.name))
+    statuses =
+      simulate(only: [], () => tasks.map_index(2, i => people[i].delete(paths[i]).status()))
+    expect statuses.sorted() == [204, 409]
+  })
+}
+
 // Creates one team, for the tests below. They find each route by themselves.
 fn set_up_customer(name: Str) -> Customer {
-  (owner, spare) = (sign_up(name), log_in(name))
-  Customer { people: [owner], leavers: [(spare, spare.new_request("POST", "/logout", ""))] }
+  (owner, colleague, leaver) = (sign_up(name), sign_up("{name}.stays"), sign_up("{name}.leaves"))
+  team = start_team(owner)
+
+  // The test has the owner repeat the first request to each route, so those mustn't be about the
+  // leaver, who would rightly be let back in, or removed too soon.
+  expect owner.delete(add_engineer(owner, team, colleague.name)).status() == 204
+  _ = add_engineer(owner, team, colleague.name)
+  removal = owner.new_request("DELETE", add_engineer(owner, team, leaver.name), "")
+  Customer { people: [owner, colleague], leavers: [(leaver, removal)] }
 }
 
 test "each route keeps teams apart" with scenarios {

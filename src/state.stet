@@ -6,13 +6,15 @@ pub type Name = Text
   where 1 <= it.size <= 200 and not it.chars.any(c => c.is_unsafe_to_print()),
     "must be one line of 1 to 200 bytes"
 
-// `engineers` holds member ids. A team always has someone, or its data could never be reached.
-pub data Team { name: Name, engineers: List<Text> } where not engineers.is_empty()
+// People are stored as member ids. A team always has an engineer, or its data couldn't be reached.
+// Its founder has no more rights than the others, and is only kept for a quota.
+pub data Team { name: Name, founder: Text, engineers: List<Text> } where not engineers.is_empty()
 
-pub data TeamIndexes { engineer: store.Index<Text> }
+pub data TeamIndexes { founder: store.Index<Text>, engineer: store.Index<Text> }
 
 pub TeamIndexes is store.Indexes<Text, Team> {
   fn add_keys(edit self, _id: Text, team: Team) {
+    @founder.add(team.founder)
     for engineer in team.engineers { @engineer.add(engineer) }
   }
 }
@@ -21,6 +23,10 @@ pub type State { pub teams: store.Table<Text, Team, store.InMemory, TeamIndexes>
 pub State is store.Tables
 
 pub const database = saved_state.Database<State>.new()
+
+pub fn State.is_in_team(self, member: Str, team: Str) -> Bool {
+  @teams.get(team) is some(found) and found.engineers.has(member)
+}
 
 pub State is saved_state.Stored {
   keeps_members = true

@@ -4,7 +4,7 @@
 // Returns whether the rules let `user_id` make this edit, where Ann is the only one in team "red".
 fn is_allowed(user_id: Str, make_edit: fn(edit State)) -> Bool {
   var before = State {}
-  before.teams.put("red", Team { name: "Red", engineers: ["ann"] })
+  before.teams.put("red", Team { name: "Red", founder: "ann", engineers: ["ann"] })
   var after = copy before, tx = saved_state.fake_tx(user_id, Moment.epoch())
   make_edit(edit after)
   saved_state.run_rules(before, after, edit tx)
@@ -12,7 +12,7 @@ fn is_allowed(user_id: Str, make_edit: fn(edit State)) -> Bool {
 }
 
 test "only a team's engineers change it" {
-  with_bo = Team { name: "Red", engineers: ["ann", "bo"] }
+  with_bo = Team { name: "Red", founder: "ann", engineers: ["ann", "bo"] }
   expect is_allowed("ann", state => state.teams.put("red", with_bo))
   expect not is_allowed("bo", state => state.teams.put("red", with_bo))
   expect not is_allowed("", state => state.teams.remove("red"))
