@@ -17,3 +17,11 @@ pub fn viewer_for(state: State, caller: SignedIn<Text>, team: Str) -> Viewer {
 }
 
 pub fn Viewer.team(self) -> Str { @reader.owner }
+
+// A row that's missing, or that's another team's, gets 404.
+pub fn Viewer.open<T: Copy + Owned>(self, stored: Private<T>?) -> T {
+  claim succeeds == (stored is some(row) and row.owner == @reader.owner)
+
+  row = stored else fail error.not_found()
+  row.read(@reader) else fail error.not_found()
+}

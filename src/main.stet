@@ -8,17 +8,24 @@ import server/auth
 import server/config
 import server/http
 import server/members
+import server/private_rows
 import server/saved_state
+import ./access
 import ./accounts
 import ./outbox { Outbox }
 import ./state { database }
 import ./teams
+import ./versions
+
+// A team's rows can only be read through these, which have claims about whom they let in.
+claim never uses private_rows.read_as except [access.viewer_for]
 
 fn add_routes(edit router: http.Router<Text>, outbox: Outbox) {
   from outbox
 
   accounts.add_routes(edit router, outbox)
   teams.add_routes(edit router)
+  versions.add_routes(edit router)
   router.health("/healthz", () => true)
 }
 

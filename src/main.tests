@@ -7,6 +7,7 @@ import server/scenarios {
   Reply, TestClient, anonymous, as_user, becomes_true, checkpoint, last_as_reply,
   mail_relay_address,
 }
+import ./schema { Schema, Sender }
 
 fn with_server(scene: fn()) {
   scenarios.run(
@@ -104,10 +105,33 @@ test "when a team's last two engineers leave at once, one has to stay" with scen
   })
 }
 
+// Its frames have the counter first and the checksum last.
+fn publish(by: TestClient, team: Str, sender: Str = "brake", length: Int = 3) -> Reply {
+  layout = Sender { name: sender, length, counter_byte: 0, checksum_byte: length - 1 }
+  by.post("{team}/schemas", json.encode(Schema { senders: [layout] }))
+}
+
+test "schemas that are published together each get a version of their own" with scenarios {
+  with_server(() => {
+    ann = sign_up("ann")
+    team = start_team(ann)
+    expect ann.post("{team}/schemas", `{"senders":[]}`).status() == 400
+
+    replies = simulate(only: [], () => tasks.map_index(3, i => publish(ann, team, length: 2 + i)))
+    expect ann.get("{team}/schemas").json_at("versions") == "[1,2,3]"
+    for i, reply in replies {
+      expect ann.get("{team}/schemas/{reply.int_at("version")}").int_at("senders.0.length") == 2 + i
+    }
+
+    expect ann.get("{team}/schemas/4").status() == 404
+  })
+}
+
 // Creates one team, for the tests below. They find each route by themselves.
 fn set_up_customer(name: Str) -> Customer {
   (owner, colleague, leaver) = (sign_up(name), sign_up("{name}.stays"), sign_up("{name}.leaves"))
   team = start_team(owner)
+  expect publish(owner, team, sender: name).status() == 201
 
   // The test has the owner repeat the first request to each route, so those mustn't be about the
   // leaver, who would rightly be let back in, or removed too soon.

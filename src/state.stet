@@ -1,6 +1,8 @@
 // The stored data, and the rules that it follows.
+import server/private_rows { Private }
 import server/saved_state { Tx }
 import server/store
+import ./schema { Schema }
 
 pub type Name = Text
   where 1 <= it.size <= 200 and not it.chars.any(c => c.is_unsafe_to_print()),
@@ -19,7 +21,12 @@ pub TeamIndexes is store.Indexes<Text, Team> {
   }
 }
 
-pub type State { pub teams: store.Table<Text, Team, store.InMemory, TeamIndexes> = store.Table() }
+// A `Private` row's owner is its team, and it can only be read through access.stet.
+pub type State {
+  pub teams: store.Table<Text, Team, store.InMemory, TeamIndexes> = store.Table(),
+  pub schemas: store.Table<(Text, Int), Private<Schema>> = store.Table(),  // by team and version
+}
+
 pub State is store.Tables
 
 pub const database = saved_state.Database<State>.new()
@@ -35,9 +42,15 @@ pub State is saved_state.Stored {
   // This runs after every change, whichever route or job made it. If a rule is broken, nothing is
   // saved.
   fn rules(before: State, after: State, edit tx: Tx) {
-    State { teams } = after  // A new table won't compile until it's listed here.
+    State { teams, schemas } = after  // A new table won't compile until it's listed here.
 
     by_own_engineer = teams.all_old_rows(before.teams, team => team.engineers.has(tx.user_id))
     tx.guard_rule("only a team's engineers change it", by_own_engineer)
+
+    only_published = schemas.all_changes(before.schemas, ((team, _), old_row, new_row) => {
+      old_row is none and new_row?.owner == team and before.is_in_team(tx.user_id, team)
+    })
+
+    tx.guard_rule("a team's engineers add its schemas, which never change", only_published)
   }
 }
