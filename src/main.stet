@@ -12,6 +12,7 @@ import server/private_rows
 import server/saved_state
 import ./access
 import ./accounts
+import ./logs
 import ./outbox { Outbox }
 import ./state { database }
 import ./teams
@@ -26,6 +27,7 @@ fn add_routes(edit router: http.Router<Text>, outbox: Outbox) {
   accounts.add_routes(edit router, outbox)
   teams.add_routes(edit router)
   versions.add_routes(edit router)
+  logs.add_routes(edit router)
   router.health("/healthz", () => true)
 }
 
@@ -42,7 +44,11 @@ fn main() {
   // Check the settings first, since opening the data may upgrade it, and that can't be undone.
   http_config.validate(host)
   mailer = outbox.from_settings()
-  options = saved_state.Options { members: members.Options { names: :confirmed_emails } }
+  options = saved_state.Options {
+    members: members.Options { names: :confirmed_emails },
+    files: logs.quotas,
+  }
+
   with saved_state.Store = database.open(options) {
     cores.each(config.core_count(port), _ => {
       http.serve(

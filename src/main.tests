@@ -4,8 +4,8 @@ import tasks
 import server/access_test { Customer }
 import server/request_search
 import server/scenarios {
-  Reply, TestClient, anonymous, as_user, becomes_true, checkpoint, last_as_reply,
-  mail_relay_address,
+  Reply, TestClient, anonymous, as_user, becomes_true, checkpoint, count_files_containing,
+  last_as_reply, mail_relay_address, power_loss, start, wait,
 }
 import ./schema { Schema, Sender }
 
@@ -127,11 +127,58 @@ test "schemas that are published together each get a version of their own" with 
   })
 }
 
+// The counter wraps, a frame is replayed, and then one is dropped.
+const sample_log = """
+  0.00 brake 0f11df
+  0.01 brake 0011ee
+  0.02 brake 0011ee
+  0.03 brake 0211ec
+  """
+
+fn upload(by: TestClient, team: Str, log: Str = sample_log) -> Reply {
+  by.post("{team}/logs?name={by.name}.log", log, :text)
+}
+
+test "a log is kept through a power failure, until it's deleted" with scenarios {
+  with_server(() => {
+    ann = sign_up("ann")
+    team = start_team(ann)
+    id = upload(ann, team).text_at("id")
+
+    power_loss()
+    start([])
+    expect ann.get("{team}/logs").int_at("items.0.bytes") == sample_log.size
+    expect count_files_containing(sample_log) == 1
+
+    expect ann.delete("{team}/logs/{id}").status() == 204
+    expect ann.get("{team}/logs").int_at("items.size") == 0
+    expect becomes_true(1m, () => count_files_containing(sample_log) == 0)
+  })
+}
+
+test "someone who is removed while they upload saves nothing" with scenarios {
+  with_server(() => {
+    (ann, bo) = (sign_up("ann"), sign_up("bo"))
+    team = start_team(ann)
+    bo_in_team = add_engineer(ann, team, "bo")
+    (uploaded, _) = tasks.all(
+      () => upload(bo.with_slow_body(10s), team),
+      () => {
+        wait(5s)
+        expect ann.delete(bo_in_team).status() == 204
+      },
+    )
+    expect uploaded.status() == 404
+    expect ann.get("{team}/logs").int_at("items.size") == 0
+  })
+}
+
 // Creates one team, for the tests below. They find each route by themselves.
 fn set_up_customer(name: Str) -> Customer {
   (owner, colleague, leaver) = (sign_up(name), sign_up("{name}.stays"), sign_up("{name}.leaves"))
   team = start_team(owner)
   expect publish(owner, team, sender: name).status() == 201
+  expect upload(owner, team).status() == 201
 
   // The test has the owner repeat the first request to each route, so those mustn't be about the
   // leaver, who would rightly be let back in, or removed too soon.

@@ -1,4 +1,5 @@
 // The stored data, and the rules that it follows.
+import server/attachments
 import server/private_rows { Private }
 import server/saved_state { Tx }
 import server/store
@@ -21,10 +22,13 @@ pub TeamIndexes is store.Indexes<Text, Team> {
   }
 }
 
+pub data BusLog { name: Name, file: attachments.File, uploaded_at: Moment }
+
 // A `Private` row's owner is its team, and it can only be read through access.stet.
 pub type State {
   pub teams: store.Table<Text, Team, store.InMemory, TeamIndexes> = store.Table(),
   pub schemas: store.Table<(Text, Int), Private<Schema>> = store.Table(),  // by team and version
+  pub logs: store.Table<(Text, Text), Private<BusLog>> = store.Table(),    // by team and id
 }
 
 pub State is store.Tables
@@ -38,11 +42,12 @@ pub fn State.is_in_team(self, member: Str, team: Str) -> Bool {
 pub State is saved_state.Stored {
   keeps_members = true
   keeps_jobs = true
+  keeps_files = true
 
   // This runs after every change, whichever route or job made it. If a rule is broken, nothing is
   // saved.
   fn rules(before: State, after: State, edit tx: Tx) {
-    State { teams, schemas } = after  // A new table won't compile until it's listed here.
+    State { teams, schemas, logs } = after  // A new table won't compile until it's listed here.
 
     by_own_engineer = teams.all_old_rows(before.teams, team => team.engineers.has(tx.user_id))
     tx.guard_rule("only a team's engineers change it", by_own_engineer)
@@ -52,5 +57,12 @@ pub State is saved_state.Stored {
     })
 
     tx.guard_rule("a team's engineers add its schemas, which never change", only_published)
+
+    logs_kept = logs.all_changes(before.logs, ((team, _), old_row, new_row) => {
+      before.is_in_team(tx.user_id, team)
+        and (new_row is none or old_row is none and new_row?.owner == team)
+    })
+
+    tx.guard_rule("a team's engineers add and delete its logs, which never change", logs_kept)
   }
 }

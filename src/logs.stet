@@ -1,0 +1,78 @@
+// Uploaded logs, which are kept on disk until their team deletes them.
+import json { Json }
+import server/attachments
+import server/http { Created, Reply, Request, Response, SignedIn }
+import server/private_rows { Private }
+import server/rules
+import server/verbs { Verbs }
+import ./access
+import ./paging { Page }
+import ./state { BusLog, database, Name }
+
+// That's about eight hours of a CAN bus at full load.
+const max_log_bytes = 4 << 30
+
+pub const quotas = attachments.Options { max_bytes_per_owner: 100 << 30 }
+
+pub fn add_routes(edit router: http.Router<Text>) {
+  uploading = http.Options { max_body: max_log_bytes, stream_body: true, time_limit: 8h }
+  router.with(uploading, group => group.write_stream("POST /teams/:team/logs", upload))
+  router.read("GET /teams/:team/logs", list)
+  router.write("DELETE /teams/:team/logs/:log", delete)
+}
+
+data LogView is Json { id: Text, name: Text, bytes: Int, sha256: Text, uploaded_at: Moment }
+
+fn view(id: Str, log: BusLog) -> LogView {
+  BusLog { name, file, uploaded_at } = log
+  LogView { id, name, bytes: file.blob.size, sha256: file.sha256, uploaded_at }
+}
+
+data Upload is http.Query { name: Name }
+
+fn upload(
+  caller: SignedIn<Text>,
+  edit out: http.Stream,
+  request: Request,
+  team: Str,
+  given: Upload,
+) {
+  attachments.receive(
+    request,
+    rules.caller(caller),
+    database.upload_folder(),
+    max_log_bytes,
+    edit out,
+    database,
+    // This runs before the body is read, and again in the change that saves it.
+    (state, _) => access.viewer_for(state, caller, team).team(),
+    (state, tx, file) => {
+      (id, log) = (tx.new_id(), BusLog { name: given.name, file, uploaded_at: tx.now })
+      state.logs.insert((team, id), Private(team, log))
+      Created(view(id, log)).respond()
+    },
+  )
+}
+
+// The newest come first.
+fn list(
+  caller: SignedIn<Text>,
+  request: Request,
+  team: Str,
+  wanted: paging.Wanted,
+) -> Page<LogView> {
+  database.read(request, state => {
+    viewer = access.viewer_for(state, caller, team)
+    rows = state.logs.all().under(viewer.team()).reversed()
+    page = rows.page(wanted.from, wanted.limit, ((_, id), stored) => view(id, viewer.open(stored)))
+    Page { items: page.items, next: page.next }
+  })
+}
+
+fn delete(caller: SignedIn<Text>, request: Request, team: Str, log: Str) -> Response {
+  database.write(request, caller, (state, _) => {
+    _ = access.viewer_for(state, caller, team).open(state.logs.get((team, log)))
+    state.logs.remove((team, log))
+    http.empty(204)
+  })
+}
