@@ -7,3 +7,5 @@ limits src/main.stet
   // `including` lets an operator link a subfolder to another disk, which they name in MORE_DATA.
   may edit ($DATA or data) including $MORE_DATA
   may connect to $SMTP
+  // These reach a run without asking who is calling, so they're only for background jobs.
+  only src/access, src/checking may use src/access.work_for, src/access.update_run

@@ -1,5 +1,3 @@
-import ./counters { CounterFault }
-
 // A brake frame is its counter, one byte of data and its checksum. Steering has those in reverse,
 // with the counter in the high half of its byte.
 const chassis = Schema {

@@ -1,11 +1,12 @@
 // Uploaded logs, which are kept on disk until their team deletes them.
 import json { Json }
 import server/attachments
-import server/http { Created, Reply, Request, Response, SignedIn }
+import server/http { Accepted, Reply, Request, Response, SignedIn }
 import server/private_rows { Private }
 import server/rules
 import server/verbs { Verbs }
 import ./access
+import ./checking
 import ./paging { Page }
 import ./state { BusLog, database, Name }
 
@@ -28,7 +29,8 @@ fn view(id: Str, log: BusLog) -> LogView {
   LogView { id, name, bytes: file.blob.size, sha256: file.sha256, uploaded_at }
 }
 
-data Upload is http.Query { name: Name }
+data Upload is http.Query { name: Name, schema: Int }
+data Uploaded is Json { log: Text, run: Text }
 
 fn upload(
   caller: SignedIn<Text>,
@@ -45,11 +47,22 @@ fn upload(
     edit out,
     database,
     // This runs before the body is read, and again in the change that saves it.
-    (state, _) => access.viewer_for(state, caller, team).team(),
+    (state, _) => {
+      viewer = access.viewer_for(state, caller, team)
+      checking.require_can_start(state, viewer, given.schema)
+      viewer.team()
+    },
     (state, tx, file) => {
-      (id, log) = (tx.new_id(), BusLog { name: given.name, file, uploaded_at: tx.now })
-      state.logs.insert((team, id), Private(team, log))
-      Created(view(id, log)).respond()
+      viewer = access.viewer_for(state, caller, team)
+      log = tx.new_id()
+      state.logs.insert((team, log), Private(team, BusLog {
+        name: given.name,
+        file,
+        uploaded_at: tx.now,
+      }))
+
+      run = checking.start_run(edit state, edit tx, viewer, log, given.schema)
+      Accepted(Uploaded { log, run }).respond()
     },
   )
 }
@@ -73,6 +86,7 @@ fn delete(caller: SignedIn<Text>, request: Request, team: Str, log: Str) -> Resp
   database.write(request, caller, (state, _) => {
     _ = access.viewer_for(state, caller, team).open(state.logs.get((team, log)))
     state.logs.remove((team, log))
+    _ = state.runs.remove_range(:under((team, log)))
     http.empty(204)
   })
 }

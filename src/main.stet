@@ -12,14 +12,16 @@ import server/private_rows
 import server/saved_state
 import ./access
 import ./accounts
+import ./checking
 import ./logs
 import ./outbox { Outbox }
+import ./runs
 import ./state { database }
 import ./teams
 import ./versions
 
-// A team's rows can only be read through these, which have claims about whom they let in.
-claim never uses private_rows.read_as except [access.viewer_for]
+// A team's rows can only be read for one of its engineers, or for a job that one of them started.
+claim never uses private_rows.read_as except [access.viewer_for, access.work_for]
 
 fn add_routes(edit router: http.Router<Text>, outbox: Outbox) {
   from outbox
@@ -28,6 +30,8 @@ fn add_routes(edit router: http.Router<Text>, outbox: Outbox) {
   teams.add_routes(edit router)
   versions.add_routes(edit router)
   logs.add_routes(edit router)
+  runs.add_routes(edit router)
+  checking.add_background_work(edit router)
   router.health("/healthz", () => true)
 }
 
@@ -49,7 +53,7 @@ fn main() {
     files: logs.quotas,
   }
 
-  with saved_state.Store = database.open(options) {
+  with saved_state.Store = database.open(options), checking.Workers = checking.new_workers() {
     cores.each(config.core_count(port), _ => {
       http.serve(
         host,

@@ -1,5 +1,7 @@
 // These tests run the real server on a simulated network, disk and clock.
+import gzip
 import json
+import streams
 import tasks
 import server/access_test { Customer }
 import server/request_search
@@ -136,14 +138,21 @@ const sample_log = """
   """
 
 fn upload(by: TestClient, team: Str, log: Str = sample_log) -> Reply {
-  by.post("{team}/logs?name={by.name}.log", log, :text)
+  by.post("{team}/logs?name={by.name}.log&schema=1", log, :text)
+}
+
+// Returns the path of a new team that has version 1 of its schema.
+fn team_with_schema(founder: TestClient) -> Text {
+  team = start_team(founder)
+  expect publish(founder, team).status() == 201
+  team
 }
 
 test "a log is kept through a power failure, until it's deleted" with scenarios {
   with_server(() => {
     ann = sign_up("ann")
-    team = start_team(ann)
-    id = upload(ann, team).text_at("id")
+    team = team_with_schema(ann)
+    id = upload(ann, team).text_at("log")
 
     power_loss()
     start([])
@@ -159,7 +168,7 @@ test "a log is kept through a power failure, until it's deleted" with scenarios 
 test "someone who is removed while they upload saves nothing" with scenarios {
   with_server(() => {
     (ann, bo) = (sign_up("ann"), sign_up("bo"))
-    team = start_team(ann)
+    team = team_with_schema(ann)
     bo_in_team = add_engineer(ann, team, "bo")
     (uploaded, _) = tasks.all(
       () => upload(bo.with_slow_body(10s), team),
@@ -173,12 +182,63 @@ test "someone who is removed while they upload saves nothing" with scenarios {
   })
 }
 
+fn run_path(team: Str, started: Reply) -> Text {
+  "{team}/logs/{started.text_at("log")}/runs/{started.text_at("run")}"
+}
+
+fn finished(by: TestClient, run: Str) -> Reply {
+  expect becomes_true(1m, () => by.get(run).text_at("status") != "queued")
+  by.get(run)
+}
+
+fn unzip(packed: [u8]) -> Text {
+  var unpacker = gzip.Decompressor.new(:gzip, system.no_limit), at: Size = 0, text = List<u8>()
+  while unpacker.next(() => streams.next_from(packed, edit at)) is some(chunk) {
+    text.extend(chunk)
+  }
+
+  text.utf8_lossy()
+}
+
+test "an uploaded log is checked, and its report can be downloaded" with scenarios {
+  with_server(() => {
+    ann = sign_up("ann")
+    expect upload(ann, start_team(ann)).status() == 404  // That team has no schema.
+    team = team_with_schema(ann)
+    run = run_path(team, upload(ann, team))
+
+    shown = finished(ann, run)
+    expect shown.text_at("result") == "faults in 2 of 4 frames"
+    expect shown.int_at("tally.senders.0.tally.dropped") == 1
+    expect unzip(ann.get("{run}/report").bytes()).starts_with("""
+      Bus log conformance report
+      Log: ann.log
+      Schema version: 1
+
+      Faults
+      frame 3, line 3, time 0.02, brake: replay
+      frame 4, line 4, time 0.03, brake: 1 frame dropped after counter 0
+
+      Tally
+      """)
+  })
+}
+
+test "an empty log doesn't conform" with scenarios {
+  with_server(() => {
+    ann = sign_up("ann")
+    team = team_with_schema(ann)
+    expect finished(ann, run_path(team, upload(ann, team, ""))).text_at("result")
+      == "the log has no frames"
+  })
+}
+
 // Creates one team, for the tests below. They find each route by themselves.
 fn set_up_customer(name: Str) -> Customer {
   (owner, colleague, leaver) = (sign_up(name), sign_up("{name}.stays"), sign_up("{name}.leaves"))
   team = start_team(owner)
   expect publish(owner, team, sender: name).status() == 201
-  expect upload(owner, team).status() == 201
+  _ = finished(owner, run_path(team, upload(owner, team)))
 
   // The test has the owner repeat the first request to each route, so those mustn't be about the
   // leaver, who would rightly be let back in, or removed too soon.

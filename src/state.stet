@@ -1,9 +1,11 @@
 // The stored data, and the rules that it follows.
+import json { Json }
 import server/attachments
 import server/private_rows { Private }
 import server/saved_state { Tx }
 import server/store
 import ./schema { Schema }
+import ./tally { Summary }
 
 pub type Name = Text
   where 1 <= it.size <= 200 and not it.chars.any(c => c.is_unsafe_to_print()),
@@ -24,11 +26,35 @@ pub TeamIndexes is store.Indexes<Text, Team> {
 
 pub data BusLog { name: Name, file: attachments.File, uploaded_at: Moment }
 
+// `text_bytes` is the size of the report before it was compressed.
+pub data Findings { summary: Summary, text_bytes: Int }
+
+pub table Failure | explanation: Str {
+  no_room         | "not checked, because the team's reports fill their quota"
+  server_error    | "not checked, because of an error on the server"
+}
+
+// Each file is a report, compressed with gzip. It's saved a moment before its findings are.
+pub type Stage =
+  | queued
+  | written(attachments.File)
+  | done(attachments.File, Findings)
+  | failed(Failure)
+
+// One check of a log against one version of the schema, and the engineer who asked for it.
+pub data Run { schema_version: Int, engineer: Text, requested_at: Moment, stage: Stage = :queued }
+
+pub data RunId { team: Text, log: Text, run: Text }
+pub RunId is Json { is_saved = true }
+
+pub fn RunId.key(self) -> (Text, Text, Text) { (@team, @log, @run) }
+
 // A `Private` row's owner is its team, and it can only be read through access.stet.
 pub type State {
   pub teams: store.Table<Text, Team, store.InMemory, TeamIndexes> = store.Table(),
-  pub schemas: store.Table<(Text, Int), Private<Schema>> = store.Table(),  // by team and version
-  pub logs: store.Table<(Text, Text), Private<BusLog>> = store.Table(),    // by team and id
+  pub schemas: store.Table<(Text, Int), Private<Schema>> = store.Table(),   // by team and version
+  pub logs: store.Table<(Text, Text), Private<BusLog>> = store.Table(),     // by team and id
+  pub runs: store.Table<(Text, Text, Text), Private<Run>> = store.Table(),  // by team, log and id
 }
 
 pub State is store.Tables
@@ -47,7 +73,8 @@ pub State is saved_state.Stored {
   // This runs after every change, whichever route or job made it. If a rule is broken, nothing is
   // saved.
   fn rules(before: State, after: State, edit tx: Tx) {
-    State { teams, schemas, logs } = after  // A new table won't compile until it's listed here.
+    // A new table won't compile until it's listed here.
+    State { teams, schemas, logs, runs } = after
 
     by_own_engineer = teams.all_old_rows(before.teams, team => team.engineers.has(tx.user_id))
     tx.guard_rule("only a team's engineers change it", by_own_engineer)
@@ -64,5 +91,21 @@ pub State is saved_state.Stored {
     })
 
     tx.guard_rule("a team's engineers add and delete its logs, which never change", logs_kept)
+
+    runs_kept = runs.all_changes(before.runs, ((team, _, _), old_row, new_row) => {
+      is_job = tx.user_id == "" and old_row is not none and new_row is not none
+      (is_job or before.is_in_team(tx.user_id, team))
+        and (new_row is none or new_row?.owner == team)
+    })
+
+    tx.guard_rule("a team's engineers start its runs, and jobs carry them out", runs_kept)
+
+    has_log = runs.all_changes(
+      before.runs,
+      ((team, log, _), _, new_row) => logs.has((team, log)) == (new_row is not none),
+    )
+    none_left =
+      logs.all_changes(before.logs, (key, _, _) => logs.has(key) or runs.count_under(key) == 0)
+    tx.guard_rule("a run is kept for just as long as its log", has_log and none_left)
   }
 }

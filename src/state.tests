@@ -15,12 +15,18 @@ fn log_of(team: Str, contents: Str) -> Private<BusLog> {
   })
 }
 
+fn run_of(team: Str, stage: Stage = :queued) -> Private<Run> {
+  Private(team, Run { schema_version: 1, engineer: "ann", requested_at: Moment.epoch(), stage })
+}
+
 // Returns whether the rules let `user_id` make this edit, where Ann is the only one in team "red".
 fn is_allowed(user_id: Str, make_edit: fn(edit State)) -> Bool {
   var before = State {}
   before.teams.put("red", Team { name: "Red", founder: "ann", engineers: ["ann"] })
   before.schemas.put(("red", 1), schema_of("red", "brake"))
   before.logs.put(("red", "a"), log_of("red", "old"))
+  before.logs.put(("red", "checked"), log_of("red", "old"))
+  before.runs.put(("red", "checked", "1"), run_of("red"))
   var after = copy before, tx = saved_state.fake_tx(user_id, Moment.epoch())
   make_edit(edit after)
   saved_state.run_rules(before, after, edit tx)
@@ -49,4 +55,24 @@ test "a team's engineers add and delete its logs, which never change" {
   expect is_allowed(user, state => state.logs.remove(("red", "a"))) == (user == "ann")
   expect not is_allowed(user, state => state.logs.put(("red", "a"), log_of("red", "new")))
   expect not is_allowed(user, state => state.logs.put(("red", "b"), log_of("blue", "new")))
+}
+
+test "a team's engineers start its runs, and jobs carry them out" {
+  user = each("ann", "bo", "")
+  expect is_allowed(user, state => state.runs.put(("red", "a", "2"), run_of("red")))
+    == (user == "ann")
+  failed = run_of("red", :failed(:no_room))
+  expect is_allowed(user, state => state.runs.put(("red", "checked", "1"), failed))
+    == (user != "bo")
+  expect not is_allowed(user, state => state.runs.put(("red", "checked", "1"), run_of("blue")))
+}
+
+test "a run is kept for just as long as its log" {
+  expect not is_allowed("ann", state => state.runs.put(("red", "missing", "2"), run_of("red")))
+  expect not is_allowed("ann", state => state.runs.remove(("red", "checked", "1")))
+  expect not is_allowed("ann", state => state.logs.remove(("red", "checked")))
+  expect is_allowed("ann", state => {
+    state.runs.remove(("red", "checked", "1"))
+    state.logs.remove(("red", "checked"))
+  })
 }

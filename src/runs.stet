@@ -1,0 +1,71 @@
+// The routes for runs. A run is one check of a log against one version of the schema.
+import error
+import json { Json }
+import server/attachments
+import server/http { Request, SignedIn }
+import server/verbs { Verbs }
+import ./access
+import ./report
+import ./state { database, Run }
+import ./tally { Summary }
+
+pub fn add_routes(edit router: http.Router<Text>) {
+  router.read("GET /teams/:team/logs/:log/runs/:run", show)
+  router.stream("GET /teams/:team/logs/:log/runs/:run/report", download)
+}
+
+type Status = queued | done | failed
+
+data RunView is Json {
+  id: Text,
+  schema: Int,
+  requested_at: Moment,
+  status: Status = :queued,
+  result: Text? = none,
+  tally: Summary? = none,
+}
+
+fn view(id: Str, run: Run) -> RunView {
+  queued = RunView { id, schema: run.schema_version, requested_at: run.requested_at }
+  match run.stage {
+    :queued | :written(_) => queued
+    :done(_, found) => RunView {
+      ..queued,
+      status: :done,
+      result: report.verdict(found.summary),
+      tally: found.summary,
+    }
+    :failed(failure) => RunView { ..queued, status: :failed, result: failure.explanation }
+  }
+}
+
+fn find(caller: SignedIn<Text>, request: Request, team: Str, log: Str, run: Str) -> Run {
+  database.read(
+    request,
+    state => access.viewer_for(state, caller, team).open(state.runs.get((team, log, run))),
+  )
+}
+
+fn show(caller: SignedIn<Text>, request: Request, team: Str, log: Str, run: Str) -> RunView {
+  view(run, find(caller, request, team, log, run))
+}
+
+fn download(
+  caller: SignedIn<Text>,
+  edit out: http.Stream,
+  request: Request,
+  team: Str,
+  log: Str,
+  run: Str,
+) {
+  :done(file, _) = find(caller, request, team, log, run).stage
+    else fail error.conflict("this run has no report", code: "no_report")
+  attachments.send(
+    request,
+    database.upload_folder(),
+    file,
+    "application/gzip",
+    "report.txt.gz",
+    edit out,
+  )
+}
