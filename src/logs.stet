@@ -8,6 +8,7 @@ import server/verbs { Verbs }
 import ./access
 import ./checking
 import ./paging { Page }
+import ./runs { Started }
 import ./state { BusLog, database, Name }
 
 // That's about eight hours of a CAN bus at full load.
@@ -30,7 +31,6 @@ fn view(id: Str, log: BusLog) -> LogView {
 }
 
 data Upload is http.Query { name: Name, schema: Int }
-data Uploaded is Json { log: Text, run: Text }
 
 fn upload(
   caller: SignedIn<Text>,
@@ -62,7 +62,7 @@ fn upload(
       }))
 
       run = checking.start_run(edit state, edit tx, viewer, log, given.schema)
-      Accepted(Uploaded { log, run }).respond()
+      Accepted(Started { log, run }).respond()
     },
   )
 }

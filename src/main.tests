@@ -6,8 +6,8 @@ import tasks
 import server/access_test { Customer }
 import server/request_search
 import server/scenarios {
-  Reply, TestClient, anonymous, as_user, becomes_true, checkpoint, count_files_containing,
-  last_as_reply, mail_relay_address, power_loss, start, wait,
+  Reply, TestClient, anonymous, as_user, becomes_true, checkpoint, count_files_containing, kill,
+  last_as_reply, mail_relay_address, power_loss, set_disk_fault, start, stored_rows, wait,
 }
 import ./schema { Schema, Sender }
 
@@ -230,6 +230,55 @@ test "an empty log doesn't conform" with scenarios {
     team = team_with_schema(ann)
     expect finished(ann, run_path(team, upload(ann, team, ""))).text_at("result")
       == "the log has no frames"
+  })
+}
+
+test "a kept log is run again against a newer schema, and both reports stay" with scenarios {
+  with_server(() => {
+    ann = sign_up("ann")
+    team = team_with_schema(ann)
+    uploaded = upload(ann, team, "0 brake 000000ff")
+    runs = "{team}/logs/{uploaded.text_at("log")}/runs"
+    expect ann.post(runs, `{"schema":2}`).status() == 404
+
+    kill()
+    start([])
+    expect publish(ann, team, length: 4).int_at("version") == 2
+    second = run_path(team, ann.post(runs, `{"schema":2}`))
+    expect finished(ann, second).text_at("result") == "conforms, with no faults in 1 frame"
+    expect finished(ann, run_path(team, uploaded)).int_at("tally.total.wrong_length") == 1
+    expect ann.get(runs).int_at("items.0.schema") == 2
+      and ann.get(runs).int_at("items.1.schema") == 1
+  })
+}
+
+test "a log that's deleted as it's run again leaves nothing behind" with scenarios {
+  with_server(() => {
+    ann = sign_up("ann")
+    team = team_with_schema(ann)
+    log = "{team}/logs/{upload(ann, team).text_at("log")}"
+    (again, deleted) = simulate(only: [], () => {
+      replies = tasks.all(() => ann.post("{log}/runs", `{"schema":1}`), () => ann.delete(log))
+      wait(5s)
+      replies
+    })
+
+    expect again.status() is 202 | 404 and deleted.status() == 204
+    expect stored_rows("runs").is_empty() and count_files_containing(sample_log) == 0
+  })
+}
+
+test "one team's backlog doesn't hold up another team" with scenarios {
+  with_server(() => {
+    (ann, bo) = (sign_up("ann"), sign_up("bo"))
+    (busy, quiet) = (team_with_schema(ann), team_with_schema(bo))
+    runs = "{busy}/logs/{upload(ann, busy).text_at("log")}/runs"
+
+    // Computing takes no time in a scene, but saving a report now does.
+    set_disk_fault(:slow(500ms))
+    _ = tasks.map_index(30, _ => ann.post(runs, `{"schema":1}`))
+    expect finished(bo, run_path(quiet, upload(bo, quiet))).text_at("status") == "done"
+    expect ann.get(runs).body.count(`"queued"`) >= 20
   })
 }
 

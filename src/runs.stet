@@ -2,16 +2,38 @@
 import error
 import json { Json }
 import server/attachments
-import server/http { Request, SignedIn }
+import server/http { Accepted, Reply, Request, Response, SignedIn }
 import server/verbs { Verbs }
 import ./access
+import ./checking
+import ./paging { Page }
 import ./report
 import ./state { database, Run }
 import ./tally { Summary }
 
 pub fn add_routes(edit router: http.Router<Text>) {
+  router.write("POST /teams/:team/logs/:log/runs", run_again)
+  router.read("GET /teams/:team/logs/:log/runs", list)
   router.read("GET /teams/:team/logs/:log/runs/:run", show)
   router.stream("GET /teams/:team/logs/:log/runs/:run/report", download)
+}
+
+data Rerun is Json { schema: Int }
+pub data Started is Json { log: Text, run: Text }
+
+fn run_again(
+  caller: SignedIn<Text>,
+  request: Request,
+  team: Str,
+  log: Str,
+  wanted: Rerun,
+) -> Response {
+  database.write(request, caller, (state, tx) => {
+    viewer = access.viewer_for(state, caller, team)
+    if not state.logs.has((team, log)) { fail error.not_found() }
+    run = checking.start_run(edit state, edit tx, viewer, log, wanted.schema)
+    Accepted(Started { log, run }).respond()
+  })
 }
 
 type Status = queued | done | failed
@@ -37,6 +59,27 @@ fn view(id: Str, run: Run) -> RunView {
     }
     :failed(failure) => RunView { ..queued, status: :failed, result: failure.explanation }
   }
+}
+
+// The newest come first. Their tallies are left out, since each has a row for every sender.
+fn list(
+  caller: SignedIn<Text>,
+  request: Request,
+  team: Str,
+  log: Str,
+  wanted: paging.Wanted,
+) -> Page<RunView> {
+  database.read(request, state => {
+    viewer = access.viewer_for(state, caller, team)
+    if not state.logs.has((team, log)) { fail error.not_found() }
+    rows = state.runs.all().under((team, log)).reversed()
+    page = rows.page(wanted.from, wanted.limit, ((_, _, id), stored) => RunView {
+      ..view(id, viewer.open(stored)),
+      tally: none,
+    })
+
+    Page { items: page.items, next: page.next }
+  })
 }
 
 fn find(caller: SignedIn<Text>, request: Request, team: Str, log: Str, run: Str) -> Run {
