@@ -8,4 +8,4 @@ limits src/main.stet
   may edit ($DATA or data) including $MORE_DATA
   may connect to $SMTP
   // These reach a run without asking who is calling, so they're only for background jobs.
-  only src/access, src/checking may use src/access.work_for, src/access.update_run
+  only src/access, src/checking, src/mailing may use src/access.work_for, src/access.update_run

@@ -8,7 +8,6 @@ import runtime
 import system
 import tasks
 import server/attachments
-import server/blobs
 import server/http
 import server/jobs
 import server/private_rows { Private }
@@ -16,14 +15,15 @@ import server/rules
 import server/saved_state { Tx }
 import server/work_queue
 import ./access { Viewer, Work }
+import ./mailing
 import ./report
 import ./state { database, Findings, Run, RunId, State }
+import ./stored_files
 
 const worker_count = 4
 const workers_per_team = 2  // So one team's backlog leaves workers free for the others.
 const max_tries_at_once = 256
 const max_runs_per_team = 10_000
-const chunk_bytes = 65_536
 
 type Outcome = found(Findings) | no_room | server_error | not_wanted
 
@@ -110,7 +110,7 @@ fn write_report(id: RunId) -> Outcome {
   :found(Findings { summary: source.writer.summary(), text_bytes: source.text_bytes })
 }
 
-fn save_outcome(edit state: State, edit _tx: Tx, id: RunId, outcome: Outcome) {
+fn save_outcome(edit state: State, edit tx: Tx, id: RunId, outcome: Outcome) {
   access.update_run(edit state, id, run => {
     run.stage = match (outcome, run.stage) {
       (:found(findings), :written(file)) => :done(file, findings)
@@ -119,22 +119,23 @@ fn save_outcome(edit state: State, edit _tx: Tx, id: RunId, outcome: Outcome) {
       (:found(_) | :not_wanted, _) => panic("a run that's still there has had its report written")
     }
   })
+
+  mailing.queue_mail(edit tx, id)
 }
 
 // Reads a stored log a chunk at a time, and gives out its report, compressed with gzip.
 unique type ReportSource {
-  log: blobs.Blob,
+  log: stored_files.Reader,
   heading: Text,
   writer: report.Writer,
   compressor: gzip.Compressor,
-  bytes_read: Int = 0,
   text_bytes: Int = 0,
   is_finished: Bool = false,
 }
 
 fn ReportSource.new(work: Work) -> ReportSource {
   ReportSource {
-    log: work.log.file.blob,
+    log: stored_files.Reader(work.log.file),
     heading: report.heading(work.log.name, work.run.schema_version),
     writer: report.Writer(work.schema),
     compressor: gzip.Compressor.new(:gzip),
@@ -158,15 +159,7 @@ fn ReportSource.next(edit self) -> List<u8>? {
 
 fn ReportSource.next_text(edit self) -> Text {
   if not @heading.is_empty() { return replace(edit @heading, "") }
-  if @bytes_read == @log.size {
-    @is_finished = true
-    return @writer.finish()
-  }
-
-  end = min(@bytes_read + chunk_bytes, @log.size)
-  var chunk = List<u8>()
-  blobs.read(database.upload_folder(), @log, @bytes_read, end, bytes => chunk.extend(bytes))
-  if chunk.size != end - @bytes_read { fail error.other("a stored log is cut short") }
-  @bytes_read = end
-  @writer.add(chunk)
+  if @log.next() is some(chunk) { return @writer.add(chunk) }
+  @is_finished = true
+  @writer.finish()
 }

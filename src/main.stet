@@ -14,6 +14,7 @@ import ./access
 import ./accounts
 import ./checking
 import ./logs
+import ./mailing
 import ./outbox { Outbox }
 import ./runs
 import ./state { database }
@@ -32,6 +33,7 @@ fn add_routes(edit router: http.Router<Text>, outbox: Outbox) {
   logs.add_routes(edit router)
   runs.add_routes(edit router)
   checking.add_background_work(edit router)
+  mailing.add_background_work(edit router, outbox)
   router.health("/healthz", () => true)
 }
 

@@ -6,8 +6,9 @@ import tasks
 import server/access_test { Customer }
 import server/request_search
 import server/scenarios {
-  Reply, TestClient, anonymous, as_user, becomes_true, checkpoint, count_files_containing, kill,
-  last_as_reply, mail_relay_address, power_loss, set_disk_fault, start, stored_rows, wait,
+  Reply, TestClient, anonymous, as_user, becomes_true, checkpoint, consistently,
+  count_files_containing, kill, last_as_reply, mail_relay_address, power_loss, set_disk_fault,
+  set_peer, start, stored_rows, wait,
 }
 import ./schema { Schema, Sender }
 
@@ -279,6 +280,66 @@ test "one team's backlog doesn't hold up another team" with scenarios {
     _ = tasks.map_index(30, _ => ann.post(runs, `{"schema":1}`))
     expect finished(bo, run_path(quiet, upload(bo, quiet))).text_at("status") == "done"
     expect ann.get(runs).body.count(`"queued"`) >= 20
+  })
+}
+
+fn delivery_of(by: TestClient, run: Str) -> Text {
+  expect becomes_true(20m, () => by.get(run).text_at("mail") != "pending")
+  by.get(run).text_at("mail")
+}
+
+test "the summary and the report are mailed once, to the engineer who asked" with scenarios {
+  with_server(() => {
+    (ann, bo) = (sign_up("ann"), sign_up("bo"))
+    team = team_with_schema(ann)
+    _ = add_engineer(ann, team, "bo")
+    since = checkpoint()
+    run = run_path(team, upload(bo, team))
+    expect delivery_of(bo, run) == "sent"
+
+    received = last_as_reply(since.outgoing_calls("MAIL bo@example.com"))
+    expect received.header("subject") == "bo.log, schema version 1: faults in 2 of 4 frames"
+    expect received.contains("brake: 4 frames (2 ok, 1 replayed, 1 after a gap), and 1 dropped")
+    expect received.contains(
+      `filename="report.txt"` + "\n" + unzip(ann.get("{run}/report").bytes())
+    )
+    expect consistently(1m, () => since.outgoing_calls("MAIL").size == 1)
+  })
+}
+
+test "a report that's too large to mail is replaced by where to download it" with scenarios {
+  with_server(() => {
+    kill()
+    start(["MAX_ATTACHMENT_BYTES=1000"])
+    ann = sign_up("ann")
+    team = team_with_schema(ann)
+    since = checkpoint()
+    expect delivery_of(ann, run_path(team, upload(ann, team, "?\n".repeat(50)))) == "sent"
+    expect last_as_reply(since.outgoing_calls("MAIL")).contains("report.txt.gz")
+
+    run = run_path(team, upload(ann, team, "?\n".repeat(1000)))
+    expect delivery_of(ann, run) == "sent_without_report"
+    received = last_as_reply(since.outgoing_calls("MAIL"))
+    expect received.contains("{run}/report") and not received.contains("filename")
+    expect unzip(ann.get("{run}/report").bytes()).count(": unreadable") == 1000
+  })
+}
+
+test "a report waits out the relay's outage, and isn't mailed to someone who has left"
+    with scenarios {
+  with_server(() => {
+    (ann, bo) = (sign_up("ann"), sign_up("bo"))
+    team = team_with_schema(ann)
+    bo_in_team = add_engineer(ann, team, "bo")
+    set_peer("smtp", :down)
+    (for_ann, for_bo) = (run_path(team, upload(ann, team)), run_path(team, upload(bo, team)))
+    wait(1m)
+    expect ann.delete(bo_in_team).status() == 204
+
+    since = checkpoint()
+    set_peer("smtp", :ok)
+    expect delivery_of(ann, for_ann) == "sent" and delivery_of(ann, for_bo) == "not_sent"
+    expect since.outgoing_calls("MAIL bo@example.com").is_empty()
   })
 }
 

@@ -94,11 +94,42 @@ pub fn verdict(summary: Summary) -> Text {
   "conforms, with no faults in {counted}"
 }
 
-pub fn tally_table(summary: Summary) -> Text {
+// The tally as a line for each sender, for a mail's text, where a table's columns wouldn't line up.
+pub fn sender_lines(summary: Summary) -> Text {
+  var lines = summary.senders.map(sender => "{sender.name}: {in_words(sender.tally)}\n")
+  others = from_no_sender(summary.total)
+  if others.frames() > 0 { lines.push("(other): {in_words(others)}\n") }
+  lines.join("")
+}
+
+fn in_words(tally: Tally) -> Text {
+  if tally.frames() == 0 { return "sent nothing" }
+  counts = [
+    (tally.ok, "ok"),
+    (tally.unreadable, "unreadable"),
+    (tally.unknown_sender, "from an unknown sender"),
+    (tally.wrong_length, "of the wrong length"),
+    (tally.bad_checksum, "with a bad checksum"),
+    (tally.replay, "replayed"),
+    (tally.stuck_counter, "with a stuck counter"),
+    (tally.after_gap, "after a gap"),
+  ]
+
+  listed = counts
+    .filter(((count, _)) => count > 0)
+    .map(((count, words)) => "{count.with_commas()} {words}")
+  dropped = if tally.dropped > 0 { ", and {tally.dropped.with_commas()} dropped" } else { "" }
+  "{tally.frames().with_noun("frame", "frames")} ({listed.join(", ")}){dropped}"
+}
+
+fn from_no_sender(total: Tally) -> Tally {
+  Tally { unreadable: total.unreadable, unknown_sender: total.unknown_sender }
+}
+
+fn tally_table(summary: Summary) -> Text {
   Summary { total, senders } = summary
-  others = Tally { unreadable: total.unreadable, unknown_sender: total.unknown_sender }
   var rows = [column_titles] + senders.map(sender => tally_row(sender.name, sender.tally))
-  rows.append([tally_row("(other)", others), tally_row("(total)", total)])
+  rows.append([tally_row("(other)", from_no_sender(total)), tally_row("(total)", total)])
   unicode.format_table(rows, List.filled_by(column_titles.size, i => if i == 0 {
     :left
   } else {

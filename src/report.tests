@@ -52,6 +52,18 @@ test "the report lists each fault with its frame number, however the log is spli
     """
 }
 
+test "a mail's summary has a line for each sender" {
+  var writer = Writer(chassis)
+  _ = writer.add(copy every_fault.bytes)
+  _ = writer.finish()
+  expect sender_lines(writer.summary()).lines() == [
+    "brake: 5 frames (2 ok, 1 replayed, 1 with a stuck counter, 1 after a gap), and 1 dropped",
+    "steer: 3 frames (1 ok, 1 of the wrong length, 1 with a bad checksum), and 3 dropped",
+    "(other): 2 frames (1 unreadable, 1 from an unknown sender)",
+  ]
+  expect sender_lines(Writer(chassis).summary()) == "brake: sent nothing\nsteer: sent nothing\n"
+}
+
 test "a log only conforms if every sender is in it" {
   expect report_on("# nothing\n").ends_with("Result: the log has no frames\n")
   expect report_on("0 steer 00ff").ends_with("no faults in 1 frame, but 1 sender sent nothing\n")

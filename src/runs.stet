@@ -8,7 +8,7 @@ import ./access
 import ./checking
 import ./paging { Page }
 import ./report
-import ./state { database, Run }
+import ./state { database, Delivery, Run }
 import ./tally { Summary }
 
 pub fn add_routes(edit router: http.Router<Text>) {
@@ -43,12 +43,19 @@ data RunView is Json {
   schema: Int,
   requested_at: Moment,
   status: Status = :queued,
+  mail: Delivery,
   result: Text? = none,
   tally: Summary? = none,
 }
 
 fn view(id: Str, run: Run) -> RunView {
-  queued = RunView { id, schema: run.schema_version, requested_at: run.requested_at }
+  queued = RunView {
+    id,
+    schema: run.schema_version,
+    requested_at: run.requested_at,
+    mail: run.delivery,
+  }
+
   match run.stage {
     :queued | :written(_) => queued
     :done(_, found) => RunView {

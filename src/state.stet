@@ -41,8 +41,17 @@ pub type Stage =
   | done(attachments.File, Findings)
   | failed(Failure)
 
+// What became of a run's mail. `:sent` means that the relay accepted it.
+pub type Delivery = pending | sent | sent_without_report | not_sent
+
 // One check of a log against one version of the schema, and the engineer who asked for it.
-pub data Run { schema_version: Int, engineer: Text, requested_at: Moment, stage: Stage = :queued }
+pub data Run {
+  schema_version: Int,
+  engineer: Text,
+  requested_at: Moment,
+  stage: Stage = :queued,
+  delivery: Delivery = :pending,
+}
 
 pub data RunId { team: Text, log: Text, run: Text }
 pub RunId is Json { is_saved = true }

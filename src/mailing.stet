@@ -1,0 +1,148 @@
+// Mails a finished run's summary and report to the engineer who asked for it.
+import error
+import gzip
+import smtp
+import server/attachments
+import server/http
+import server/jobs
+import server/mail { BodyWriter }
+import server/saved_state { Tx }
+import ./access { Work }
+import ./outbox { Outbox }
+import ./report
+import ./state { database, Delivery, Findings, RunId, State }
+import ./stored_files
+
+// A report up to this size is attached as text, which a mail program can show.
+const max_plain_bytes = 1 << 20
+
+data Mails {}
+
+Mails is jobs.Queue {
+  name = "mails"
+  Value = RunId
+}
+
+// Call this in the change that finishes the run.
+pub fn queue_mail(edit tx: Tx, id: RunId) { Mails {}.add(edit tx, id.team, id) }
+
+pub fn add_background_work(edit router: http.Router<Text>, outbox: Outbox) {
+  from outbox
+
+  options = jobs.Options { try_timeout: mail.try_timeout }
+  router.background(
+    () => Mails {}.run(database, :one_peer, job => try_mail(outbox, job), save_delivery, options)
+  )
+}
+
+fn save_delivery(edit state: State, edit _tx: Tx, id: RunId, delivery: Delivery) {
+  access.update_run(edit state, id, run => run.delivery = delivery)
+}
+
+fn try_mail(outbox: Outbox, job: jobs.Job<RunId>) -> Delivery {
+  deliver(outbox, job.value) catch e {
+    if not job.is_last_try { fail e }
+    Log.line("gave up on mailing a report: {e}")
+    :not_sent
+  }
+}
+
+fn deliver(outbox: Outbox, id: RunId) -> Delivery {
+  work = access.work_for(database.state(), id) else return :not_sent
+  if not database.state().is_in_team(work.run.engineer, id.team) { return :not_sent }
+  member = database.members().get(work.run.engineer) else panic("accounts are never removed")
+  to = smtp.Address.parse_international(member.name) else panic("a code was mailed to this address")
+
+  match work.run.stage {
+    :queued | :written(_) => panic("a run's mail is queued as it finishes")
+    :failed(failure) => {
+      message = outbox.compose(
+        to,
+        subject(work, failure.explanation),
+        "This log was {failure.explanation}.\n",
+      )
+      send_without_report(outbox, id, message)
+    }
+    :done(file, findings) => {
+      verdict = report.verdict(findings.summary)
+      text = "Result: {verdict}\n\n{report.sender_lines(findings.summary)}\n"
+      message = outbox.compose(to, subject(work, verdict), text)
+      if send_with_report(outbox, id, copy message, file, findings) { return :sent }
+
+      path = "/teams/{id.team}/logs/{id.log}/runs/{id.run}/report"
+      note = "The full report is too large to mail, or was refused. Download it from the service:\n{path}\n"
+      send_without_report(outbox, id, smtp.Mail { ..message, text: text + note })
+    }
+  }
+}
+
+fn subject(work: Work, outcome: Str) -> Text {
+  "{work.log.name}, schema version {work.run.schema_version}: {outcome}"
+}
+
+// Returns false if the report is too large or the relay refuses it, and fails if it's worth another
+// try.
+fn send_with_report(
+  outbox: Outbox,
+  id: RunId,
+  take message: smtp.Mail,
+  file: attachments.File,
+  findings: Findings,
+) -> Bool {
+  if file.blob.size > outbox.max_attachment_bytes { return false }
+
+  message.text.add("The full report is attached.\n")
+  message.message_id = outbox.message_id("{id.run}.report")
+  is_plain = findings.text_bytes <= min(max_plain_bytes, outbox.max_attachment_bytes)
+  sent = mail.send_with(outbox.relay, message, mail.Options {}, body => {
+    if is_plain { attach_text(edit body, file) } else { attach_compressed(edit body, file) }
+  })
+
+  was_accepted(mail.verdict(sent))
+}
+
+fn attach_text(edit body: BodyWriter, file: attachments.File) {
+  var packed = stored_files.Reader(file), unpacker = gzip.Decompressor.new(:gzip, max_plain_bytes)
+  body.attach(
+    smtp.Attachment { name: "report.txt", media_type: "text/plain", charset: "utf-8", bytes: [] },
+    to => {
+      loop {
+        chunk = unpacker.next(() => packed.next()) catch gzip.Error(e) {
+          fail error.other("a stored report is damaged: {e}")
+        }
+
+        to.write(chunk else break)
+      }
+    },
+  )
+}
+
+fn attach_compressed(edit body: BodyWriter, file: attachments.File) {
+  var packed = stored_files.Reader(file)
+  body.attach(
+    smtp.Attachment { name: "report.txt.gz", media_type: "application/gzip", bytes: [] },
+    to => {
+      while packed.next() is some(chunk) { to.write(chunk) }
+    },
+  )
+}
+
+fn send_without_report(outbox: Outbox, id: RunId, take message: smtp.Mail) -> Delivery {
+  message.message_id = outbox.message_id("{id.run}.summary")
+  if was_accepted(mail.try_send_smtp(outbox.relay, "", message)) {
+    :sent_without_report
+  } else {
+    :not_sent
+  }
+}
+
+// Returns false if the relay refused the mail for good, and fails if it's worth another try.
+fn was_accepted(verdict: error.Verdict<Text>) -> Bool {
+  if verdict is :give_up(reason, _) {
+    Log.line("the relay refused a mail: {reason}")
+    return false
+  }
+
+  jobs.require_sent(verdict)
+  true
+}
