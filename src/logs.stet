@@ -14,8 +14,6 @@ import ./state { BusLog, database, Name }
 // That's about eight hours of a CAN bus at full load.
 const max_log_bytes = 4 << 30
 
-pub const quotas = attachments.Options { max_bytes_per_owner: 100 << 30 }
-
 pub fn add_routes(edit router: http.Router<Text>) {
   uploading = http.Options { max_body: max_log_bytes, stream_body: true, time_limit: 8h }
   router.with(uploading, group => group.write_stream("POST /teams/:team/logs", upload))

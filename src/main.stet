@@ -4,6 +4,7 @@
 import cores
 import settings
 import system
+import server/attachments
 import server/auth
 import server/config
 import server/http
@@ -45,6 +46,7 @@ fn main() {
   system.private_file_modes()  // so that this machine's other users can't read what it saves
   host = settings.host("HOST") else "127.0.0.1"
   port = settings.port("PORT") else 8080
+  team_quota = settings.int("TEAM_QUOTA_BYTES", min: 1, max: 1 << 48) else (100 << 30)
   http_config = http.Config { max_body: 65_536 }
 
   // Check the settings first, since opening the data may upgrade it, and that can't be undone.
@@ -52,7 +54,7 @@ fn main() {
   mailer = outbox.from_settings()
   options = saved_state.Options {
     members: members.Options { names: :confirmed_emails },
-    files: logs.quotas,
+    files: attachments.Options { max_bytes_per_owner: team_quota },
   }
 
   with saved_state.Store = database.open(options), checking.Workers = checking.new_workers() {

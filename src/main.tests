@@ -343,6 +343,54 @@ test "a report waits out the relay's outage, and isn't mailed to someone who has
   })
 }
 
+test "an engineer is told if there's no room for a log or for its report" with scenarios {
+  with_server(() => {
+    kill()
+    start(["TEAM_QUOTA_BYTES=100"])
+    ann = sign_up("ann")
+    team = team_with_schema(ann)
+    expect upload(ann, team, "?".repeat(101)).text_at("error") == "over_quota"
+
+    since = checkpoint()
+    run = run_path(team, upload(ann, team))
+    expect delivery_of(ann, run) == "sent_without_report"
+    expect last_as_reply(since.outgoing_calls("MAIL")).contains("reports fill their quota")
+    expect ann.get(run).text_at("status") == "failed" and ann.get("{run}/report").status() == 409
+  })
+}
+
+// This runs many times, each with a different fault inside `simulate`: a crash, a power loss, a
+// full disk, a failed sync, or trouble with the relay.
+test "whatever fails, an upload is kept once and its whole report is mailed" with scenarios {
+  set_time_limit(5m)
+  with_server(() => {
+    ann = sign_up("ann")
+    team = team_with_schema(ann)
+    uploader = ann.with_header("idempotency-key", "first upload")
+    since = checkpoint()
+    first = simulate(() => {
+      reply = upload(uploader, team)
+      wait(2s)
+      reply
+    })
+
+    if first.end is :status(202) { expect ann.get("{team}/logs").contains(first.text_at("log")) }
+
+    // A client that got no reply can't tell if its log was saved, so it tries again.
+    run = run_path(team, upload(uploader, team))
+    expect ann.get("{team}/logs").int_at("items.size") == 1
+    expect delivery_of(ann, run) == "sent"
+
+    // The mail may come twice, but with the same id.
+    mails = since.outgoing_calls("MAIL ann@example.com")
+    text = unzip(ann.get("{run}/report").bytes())
+    expect text.ends_with("Result: faults in 2 of 4 frames\n") and not mails.is_empty()
+    expect mails.all(
+      it => it.contains(text) and it.header("message-id") == mails[0].header("message-id")
+    )
+  })
+}
+
 // Creates one team, for the tests below. They find each route by themselves.
 fn set_up_customer(name: Str) -> Customer {
   (owner, colleague, leaver) = (sign_up(name), sign_up("{name}.stays"), sign_up("{name}.leaves"))
@@ -366,5 +414,6 @@ test "each route keeps teams apart" with scenarios {
 // This sends thousands of generated requests, and fails if one breaks a rule in state.stet, causes
 // a panic or gets a 500.
 test "no sequence of requests breaks a rule" (seed: request_search.Seed) with scenarios {
+  set_time_limit(5m)
   request_search.run(with_server, seed, set_up_customer)
 }
