@@ -12,8 +12,11 @@ import ./state { database }
 const max_versions = 1000
 
 pub fn add_routes(edit router: http.Router<Text>) {
-  // allow(mass-assignment): a schema has nothing in it but what its author sets.
-  router.write("POST /teams/:team/schemas", publish)
+  router.with(http.Options { max_body: 256 << 10 }, group => {
+    // allow(mass-assignment): a schema has nothing in it but what its author sets.
+    group.write("POST /teams/:team/schemas", publish)
+  })
+
   router.read("GET /teams/:team/schemas", list)
   router.read("GET /teams/:team/schemas/:version", show)
 }

@@ -1,0 +1,33 @@
+#!/usr/bin/env python3
+"""Checks the largest log allowed: once where it conforms, and once where every frame is a fault.
+
+Run it in an empty folder that has 6 GB free, with the built server in PROGRAM and a port in PORT.
+"""
+import itertools
+import pathlib
+import sys
+import time
+
+sys.path.insert(0, str(pathlib.Path(__file__).resolve().parent.parent / "test"))
+from harness import Service, layout, line
+
+LARGEST = 4 << 30
+names = [f"ecu{i}" for i in range(20)]
+lines = [line(i / 100, name, i, i.to_bytes(6, "big")) for i in range(1600) for name in names]
+block = b"".join(lines)
+repeats, rest = divmod(LARGEST, len(block))
+frames = repeats * len(lines)
+
+with Service() as service:
+    for length in (8, 9):
+        service.call("POST", service.team + "/schemas", {"senders": [layout(n, length) for n in names]})
+
+    began = time.monotonic()
+    run = service.upload(itertools.chain(itertools.repeat(block, repeats), [b"\n" * rest]))
+    assert service.mailed(run, 1800)["result"] == f"conforms, with no faults in {frames:,} frames"
+    print(f"{frames:,} frames were uploaded and checked in {time.monotonic() - began:.0f} s")
+
+    began, runs = time.monotonic(), run.rsplit("/", 1)[0]
+    shown = service.mailed(runs + "/" + service.call("POST", runs, {"schema": 2})["run"], 1800)
+    assert shown["tally"]["total"]["wrong_length"] == frames and shown["mail"] == "sent_without_report"
+    print(f"They were all reported as faults in {time.monotonic() - began:.0f} s")

@@ -1,0 +1,114 @@
+"""Runs the built server beside a mail relay, for the scripts here and in slow/."""
+import email
+import email.policy
+import http.client
+import json
+import os
+import queue
+import socketserver
+import subprocess
+import threading
+import time
+
+
+class Relay(socketserver.ThreadingTCPServer):
+    daemon_threads = True
+
+    def __init__(self):
+        super().__init__(("127.0.0.1", 0), RelaySession)
+        self.mails = queue.Queue()
+        self.max_bytes = 25_000_000
+        threading.Thread(target=self.serve_forever, daemon=True).start()
+
+    def next_mail(self, seconds=120):
+        return self.mails.get(timeout=seconds)
+
+
+class RelaySession(socketserver.StreamRequestHandler):
+    def handle(self):
+        self.wfile.write(b"220 ready\r\n")
+        for command in self.rfile:
+            if command.startswith(b"QUIT"):
+                return
+            self.wfile.write(self.receive() if command.startswith(b"DATA") else b"250 ok\r\n")
+
+    def receive(self):
+        self.wfile.write(b"354 go on\r\n")
+        data = bytearray()
+        for line in self.rfile:
+            if line != b".\r\n":
+                data += line.removeprefix(b".")
+            elif len(data) > self.server.max_bytes:
+                return b"552 5.3.4 message too big\r\n"
+            else:
+                self.server.mails.put(email.message_from_bytes(data, policy=email.policy.default))
+                return b"250 ok\r\n"
+        return b""
+
+
+class Service:
+    """A running server, and a client who is signed in and has a team."""
+
+    def __enter__(self):
+        self.relay, self.headers = Relay(), {}
+        self.start()
+        try:
+            self.call("POST", "/codes", {"email": "ann@example.com"})
+            code = self.relay.next_mail().get_content().split()[-1]
+            login = {"email": "ann@example.com", "code": code, "password": "a long password"}
+            self.headers["Authorization"] = "Bearer " + self.call("POST", "/join", login)["token"]
+            self.team = "/teams/" + self.call("POST", "/teams", {"name": "Chassis"})["id"]
+        except BaseException:
+            self.kill()
+            raise
+        return self
+
+    def __exit__(self, *_):
+        self.server.terminate()
+        assert self.server.wait(60) == 0, "the server didn't stop cleanly"
+
+    def start(self):
+        relay = f"127.0.0.1:{self.relay.server_address[1]}"
+        settings = {"SMTP": relay, "SMTP_TLS": "false", "MAIL_FROM": "rig@example.com"}
+        self.server = subprocess.Popen(
+            os.environ["PROGRAM"], env=os.environ | settings, stdout=subprocess.PIPE
+        )
+        assert self.server.stdout.readline(), "the server didn't start"
+
+    def kill(self):
+        self.server.kill()
+        self.server.wait()
+
+    def request(self, method, path, body=None, headers={}):
+        connection = http.client.HTTPConnection("127.0.0.1", int(os.environ["PORT"]), timeout=300)
+        connection.request(method, path, body, self.headers | headers)
+        reply = connection.getresponse()
+        assert reply.status < 300, (method, path, reply.status, reply.read())
+        return reply.read()
+
+    def call(self, method, path, value=None):
+        body = None if value is None else json.dumps(value, indent=4)
+        return json.loads(self.request(method, path, body, {"Content-Type": "application/json"}) or "{}")
+
+    def upload(self, chunks, schema=1):
+        """Returns the run's path."""
+        path = f"{self.team}/logs?name=rig.log&schema={schema}"
+        started = json.loads(self.request("POST", path, chunks))
+        return f"{self.team}/logs/{started['log']}/runs/{started['run']}"
+
+    def mailed(self, run, seconds=120):
+        """Returns the run, once its mail has been dealt with."""
+        deadline = time.monotonic() + seconds
+        while (shown := self.call("GET", run))["mail"] == "pending":
+            assert time.monotonic() < deadline, shown
+            time.sleep(0.1)
+        return shown
+
+
+def layout(name, length):
+    return {"name": name, "length": length, "counter_byte": 0, "checksum_byte": length - 1}
+
+
+def line(seconds, name, count, data):
+    body = bytes([count % 16]) + data
+    return f"{seconds:.6f} {name} {body.hex()}{~sum(body) & 255:02x}\n".encode()
