@@ -10,6 +10,11 @@
    is, even if the frame's length or checksum is wrong. If the damage hit the counter itself, the
    report shows gaps beside the bad checksum.
 3. **What do a log and a schema look like?** SPEC.md doesn't say. README.md gives the formats chosen.
+4. **What if the full report can't be mailed?** Hours of faults can be larger than any mailbox takes.
+   If the report is over `MAX_ATTACHMENT_BYTES`, or the relay refuses it, the summary is mailed with
+   the path to download it from.
+5. **Who may use the service?** Anyone who can reach it and confirm an address can sign up and start a
+   team. There's no way to reset a password or to delete an account or a team.
 
 ## Rules that must always hold
 1. A frame's checksum is its other bytes added up one by one, modulo 256, and inverted.
@@ -19,3 +24,19 @@
 5. Every frame in my log appears exactly once in the report's tally.
 6. Once my upload is accepted, the log is kept and I get its report, even if the server crashes.
 7. Nobody outside my team sees or changes our logs, schemas or reports.
+
+## Other rules
+- Frames are numbered from 1. Any line that isn't blank or a comment is a frame, even if it's unreadable. So is any line over 64 KiB.
+- A frame's payload is all of it but its counter and its checksum.
+- A sender's first frame may have any counter.
+- A repeated counter with a different payload is a "stuck counter", and not 15 drops.
+- A frame of the wrong length doesn't have its checksum checked. If it's too short to have a counter, the next frame shows a gap.
+- A frame with a fault in its format and one in its counter has both listed, and is tallied under the first.
+- Dropped frames aren't in the log, so they're counted beside the tally's frames. The frame that shows the gap is tallied as "after a gap".
+- A log only "conforms" if it has no faults and every sender in the schema is in it.
+- A report of up to 1 MiB is attached as text, and a larger one is compressed with gzip.
+- The mail goes to the engineer who started the run, unless they've left the team or the log has been deleted. After a crash it may come twice, with the same Message-ID.
+- A run that keeps failing is given up after 6 hours, or at once if there's no room for its report, and the engineer is mailed why. A mail is given up after 3 days.
+- Four runs are checked at a time, and at most two of them are one team's.
+- A team's engineers all have the same rights, and the last one can't leave. They can add anyone who has signed up, without asking them, which also shows whether an address has an account.
+- An engineer can start 20 teams. A team can have 200 engineers, 1,000 schema versions and 10,000 runs.

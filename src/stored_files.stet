@@ -1,4 +1,5 @@
-// Reads a stored log or report a chunk at a time.
+// Reads a stored log or report a chunk at a time. server/attachments can only send a file to a
+// client, and leaves reading one to server/blobs, which no other module here imports.
 import error
 import server/attachments
 import server/blobs
