@@ -43,11 +43,7 @@ pub fn checksum(bytes: [u8]) -> u8 {
   claim result == 255 - bytes.sum() % 256
 
   var sum: u8 = 0
-  for at, byte in bytes {
-    invariant sum == bytes[..at].sum() % 256
-
-    sum = sum +% byte
-  }
+  for byte in bytes { sum = sum +% byte }
 
   ~sum
 }
