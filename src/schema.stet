@@ -61,10 +61,7 @@ pub fn Sender.checksum_for(self, frame: [u8]) -> u8 {
 // Returns none if the frame is too short to have a counter.
 pub fn Sender.counter_in(self, frame: [u8]) -> Counter? {
   claim (result is none) == (frame.size <= @counter_byte)
-  claim if result is some(counter) {
-    counter
-      == if @counter_nibble is :low { frame[@counter_byte] % 16 } else { frame[@counter_byte] / 16 }
-  }
+  claim if result is some(counter) { counter == @counter_half(frame[@counter_byte]) }
 
   byte = try frame.get(@counter_byte)
   match @counter_nibble {
@@ -76,6 +73,7 @@ pub fn Sender.counter_in(self, frame: [u8]) -> Counter? {
 // The frame with its counter and its checksum set to 0, which leaves the data that it carries.
 pub fn Sender.payload_of(self, frame: [u8]) -> List<u8> {
   require @counter_byte < frame.size
+  claim result == @data_in(frame)
 
   var payload = copy frame
   payload[@counter_byte] &= match @counter_nibble {
@@ -85,4 +83,35 @@ pub fn Sender.payload_of(self, frame: [u8]) -> List<u8> {
 
   if @checksum_byte < payload.size { payload[@checksum_byte] = 0 }
   payload
+}
+
+pub spec fn Sender.counter_half(self, byte: u8) -> Counter {
+  if @counter_nibble is :low { Int(byte) % 16 } else { Int(byte) / 16 }
+}
+
+pub spec fn Sender.data_in(self, frame: [u8]) -> [u8] {
+  range_list(0, frame.size).map(at => @data_at(at, frame.get(at) else 0))
+}
+
+spec fn Sender.data_at(self, at: Int, byte: u8) -> u8 {
+  if at == @checksum_byte { return 0 }
+  if at != @counter_byte { return byte }
+  if @counter_nibble is :low { byte - byte % 16 } else { byte % 16 }
+}
+
+// Two payloads are identical exactly when their frames differ in nothing but counter and checksum.
+pub proof fn payload_is_all_the_rest(sender: Sender, a: [u8], b: [u8]) {
+  require sender.counter_byte < a.size, sender.counter_byte < b.size
+
+  spec (byte_a, byte_b) = (a[sender.counter_byte], b[sender.counter_byte])
+  claim (sender.payload_of(a) == sender.payload_of(b))
+    == (a.size == b.size
+      and if sender.counter_nibble is :low {
+        byte_a / 16 == byte_b / 16
+      } else {
+        byte_a % 16 == byte_b % 16
+      }
+      and every at in 0..a.size {
+        at == sender.checksum_byte or at == sender.counter_byte or a[at] == b[at]
+      })
 }
