@@ -2,10 +2,13 @@
 
 ## Open questions
 1. **What counts as a "repeated" counter value?** A sender whose data doesn't change repeats every
-   frame each 16 frames, so it can't mean any earlier value. Here a replay is a copy of the sender's
-   latest frame, or of a frame whose counter is 1 to 7 behind it. An older copy than that is reported
-   as a gap. So is one from a sender whose data is steady or repeats with each lap of the counter,
-   since it looks exactly like one. The frame after a replay is judged as if the replay hadn't come.
+   frame each 16 frames, so it can't mean any earlier value. Here a copy of the sender's latest frame
+   is always a replay. So is a copy of the last frame that had a counter 1 to 7 behind it, if the
+   sender's data has moved on: the latest payload isn't the copy's, and isn't the one that the latest
+   counter came with the time before. Any other older copy looks exactly like a gap from a sender whose
+   data is steady or repeats with each lap of the counter, and is reported as one. The other way round,
+   a sender of that second kind can have a gap of 9 or more steps reported as a replay, until its latest
+   counter has come twice. The frame after a replay is judged as if the replay hadn't come.
 2. **Is the counter of a damaged frame to be believed?** SPEC.md checks each frame's counter, so it
    is, even if the frame's length or checksum is wrong. If the damage hit the counter itself, the
    report shows gaps beside the bad checksum.

@@ -9,22 +9,68 @@ pub type CounterFault =
 // For each value of the counter, the payload that it last came with.
 type Payloads = List<List<u8>?> where it.size == 16
 
+// A frame, as far as its counter's rules go.
+pub spec data Sent { counter: Counter, payload: List<u8> }
+
 // What a sender has sent so far, apart from replays.
 pub type History {
+  pub readonly earlier: ProofOnly<List<Sent>> = proof_only([]),
   pub readonly latest: Counter? = none,
   pub readonly payloads: Payloads,
   // Whether the latest frame's payload is the one that its counter came with the time before.
   pub readonly is_cycling: Bool = false,
 }
+  claim @latest == @earlier.last()?.counter
+  claim every counter in 0..16 { @payloads[counter] == last_payload(@earlier, counter) }
+  claim @is_cycling == ends_with_repeat(@earlier)
+
+spec fn last_payload(earlier: [Sent], counter: Int) -> List<u8>? {
+  claim (result is none) == every sent in earlier { sent.counter != counter }
+  claim if result is some(payload) {
+    any sent in earlier { sent.counter == counter and sent.payload == payload }
+  }
+
+  last = earlier.last() else return none
+  if last.counter == counter {
+    last.payload
+  } else {
+    last_payload(earlier[..earlier.size - 1], counter)
+  }
+}
+
+// Whether this is a copy of the last frame that had its counter.
+spec fn is_repeat(earlier: [Sent], next: Sent) -> Bool {
+  last_payload(earlier, next.counter) == some(next.payload)
+}
+
+spec fn ends_with_repeat(earlier: [Sent]) -> Bool {
+  earlier.last() is some(last) and is_repeat(earlier[..earlier.size - 1], last)
+}
+
+// The whole rule, as NOTES.md gives it. `earlier` is the sender's frames, apart from replays.
+pub spec fn fault_after(earlier: [Sent], next: Sent) -> CounterFault? {
+  last = earlier.last() else return none
+  if next == last { return :replay }
+  if next.counter == last.counter { return :stuck }
+
+  steps = (next.counter + 16 - last.counter) % 16
+  has_moved_on = next.payload != last.payload and not ends_with_repeat(earlier)
+  if 16 - steps <= 7 and is_repeat(earlier, next) and has_moved_on { return :replay }
+  if steps == 1 { none } else { :gap(from: last.counter, dropped: steps - 1) }
+}
 
 pub fn History.new() -> History {
-  claim result.latest is none
+  claim result.latest is none and result.earlier.size == 0
 
   History { payloads: List.filled(16, none) }
 }
 
 // Judges the sender's next frame, and remembers it.
 pub fn History.follow(edit self, counter: Counter, take payload: List<u8>) -> CounterFault? {
+  spec next = Sent { counter, payload: old payload }
+  claim result == fault_after(old @earlier, next)
+  claim @earlier == if result is some(:replay) { old @earlier } else { old @earlier + [next] }
+
   // The rules of SPEC.md.
   claim if old @latest == some(15) and counter == 0 { result is none }
   claim if old @latest == some(counter) and (old @payloads)[counter] == some(old payload) {
@@ -55,8 +101,9 @@ pub fn History.follow(edit self, counter: Counter, take payload: List<u8>) -> Co
 
   fault = @fault_in(counter, payload)
   if fault is not some(:replay) {
-    @latest = counter
     @is_cycling = @came_with(counter, payload)
+    @earlier = proof_only(@earlier + [Sent { counter, payload }])
+    @latest = counter
     @payloads[counter] = payload
   }
 
@@ -82,6 +129,47 @@ fn History.is_older_frame(self, latest: Counter, counter: Counter, payload: [u8]
 
 fn History.came_with(self, counter: Counter, payload: [u8]) -> Bool {
   @payloads[counter] is some(earlier) and earlier == payload
+}
+
+// A sender whose data never changes has each of its gaps reported, however long.
+pub proof fn steady_data_hides_no_gap(earlier: [Sent], next: Sent, k: Int) {
+  require every sent in earlier { sent.payload == next.payload }
+  require earlier.size > 0
+    and 2 <= k <= 15
+    and next.counter == (earlier[earlier.size - 1].counter + k) % 16
+  claim fault_after(earlier, next) is some(:gap(_, dropped)) and dropped == k - 1
+}
+
+// So does one whose data goes round with its counter, once its latest counter has come twice.
+pub proof fn cycling_data_hides_no_gap(earlier: [Sent], last: Sent, next: Sent, k: Int) {
+  require any sent in earlier { sent.counter == last.counter }
+  require every sent in earlier {
+    if sent.counter == last.counter { sent.payload == last.payload }
+  }
+
+  require 2 <= k <= 15 and next.counter == (last.counter + k) % 16
+  claim fault_after(earlier + [last], next) is some(:gap(_, dropped)) and dropped == k - 1
+}
+
+// If a sender's data is new in each frame, a copy of a frame that's up to 7 counts behind is a
+// replay, unless that counter has come again since.
+pub proof fn recent_copy_is_a_replay(earlier: [Sent], at: Int) {
+  require every i in 0..earlier.size {
+    every j in 0..i { earlier[i].payload != earlier[j].payload }
+  }
+
+  require 0 <= at < earlier.size
+  require any back in 0..=7 {
+    (earlier[at].counter + back) % 16 == earlier[earlier.size - 1].counter
+  }
+
+  require every i in at + 1..earlier.size { earlier[i].counter != earlier[at].counter }
+  claim fault_after(earlier, earlier[at]) is some(:replay)
+}
+
+// Nobody is accused of replaying a frame that they hadn't sent.
+pub proof fn replay_was_sent_before(earlier: [Sent], next: Sent) {
+  claim if fault_after(earlier, next) is some(:replay) { earlier.has(next) }
 }
 
 // Whatever came before, a frame that's sent twice running is a replay the second time.

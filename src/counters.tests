@@ -48,3 +48,19 @@ test "each frame of a replayed burst is a replay" {
 test "an older counter with a new payload is a gap" {
   expect faults([(3, 1), (4, 2), (5, 3), (3, 4)]) == [(3, :gap(from: 5, dropped: 13))]
 }
+
+// These are the cases that the first open question in NOTES.md is about.
+test "a copy from 8 or more back is a gap" {
+  back = each(8..15)
+  expect faults(sent(0, 21, 251) + sent(20 - back, 21 - back, 251))
+    == [(21, :gap(from: 4, dropped: 15 - back))]
+}
+
+test "an older copy is a gap if the latest payload is the same, or is the one from a lap ago" {
+  expect faults([(3, 1), (4, 2), (5, 1), (3, 1)]) == [(3, :gap(from: 5, dropped: 13))]
+  expect faults(sent(0, 20, 251) + [(4, 4), (2, 18)]) == [(21, :gap(from: 4, dropped: 13))]
+}
+
+test "a cycling sender's long gap is a replay until its latest counter has come twice" {
+  expect faults(sent(0, 8, period: 16) + sent(18, 19, period: 16)) == [(8, :replay)]
+}
