@@ -2,7 +2,7 @@
 import ./counters { History }
 import ./log_lines { Frame }
 import ./schema { Schema, Sender }
-import ./tally { Faults, FormatFault, SenderTally, Summary, Tally }
+import ./tally { Column, Faults, FormatFault, SenderTally, Summary, Tally }
 
 type Controller { layout: Sender, history: History, tally: Tally = Tally {} }
 
@@ -16,6 +16,10 @@ pub type Checker {
   claim @frames == @total.counted()
   claim @frames
     == @controllers.sum(it => it.tally.counted()) + @total.unreadable + @total.unknown_sender
+  claim every column: Column {
+    @controllers.sum(it => it.tally.in_column(column))
+      == if column is :unreadable | :unknown_sender { 0 } else { @total.in_column(column) }
+  }
 
 pub fn Checker.new(schema: Schema) -> Checker {
   claim result.frames == 0
@@ -49,6 +53,7 @@ pub fn Checker.summary(self) -> Summary {
       + result.total.unreadable
       + result.total.unknown_sender
     == @frames
+  claim result.adds_up()
 
   senders = @controllers.map(it => SenderTally { name: it.layout.name, tally: it.tally })
   Summary { total: @total, senders }
@@ -56,6 +61,10 @@ pub fn Checker.summary(self) -> Summary {
 
 fn Controller.check(edit self, bytes: [u8]) -> Faults {
   claim @tally.counted() == (old @tally).counted() + 1
+  claim every column: Column {
+    @tally.in_column(column) == (old @tally).in_column(column) + result.amount_in(column)
+  }
+
   claim result.format == format_fault(@layout, bytes)
 
   var faults = Faults { format: format_fault(@layout, bytes) }

@@ -1,4 +1,5 @@
 import ./schema { Sender }
+import ./tally { SenderTally }
 
 const chassis = Schema {
   senders: [
@@ -62,6 +63,36 @@ test "a mail's summary has a line for each sender" {
     "(other): 2 frames (1 unreadable, 1 from an unknown sender)",
   ]
   expect sender_lines(Writer(chassis).summary()) == "brake: sent nothing\nsteer: sent nothing\n"
+}
+
+// No two counts are the same, so that columns can't be swapped unnoticed.
+test "each count is shown under its own name" {
+  tally = Tally {
+    ok: 1,
+    wrong_length: 4,
+    bad_checksum: 5,
+    replay: 6,
+    stuck_counter: 7,
+    after_gap: 8,
+    dropped: 9,
+  }
+
+  summary = Summary {
+    total: Tally { ..tally, unreadable: 2, unknown_sender: 3 },
+    senders: [SenderTally { name: "brake", tally }],
+  }
+
+  expect tally_table(summary).lines() == [
+    "sender   frames  ok  unreadable  unknown  length  checksum  replay  stuck  after-gap  dropped",
+    "brake        31   1           0        0       4         5       6      7          8        9",
+    "(other)       5   0           2        3       0         0       0      0          0        0",
+    "(total)      36   1           2        3       4         5       6      7          8        9",
+  ]
+  expect sender_lines(summary).lines() == [
+    "brake: 31 frames (1 ok, 4 of the wrong length, 5 with a bad checksum, 6 replayed, "
+      + "7 with a stuck counter, 8 after a gap), and 9 dropped",
+    "(other): 5 frames (2 unreadable, 3 from an unknown sender)",
+  ]
 }
 
 test "a log only conforms if every sender is in it" {

@@ -51,12 +51,56 @@ pub spec fn Tally.counted(self) -> Int {
   ].sum()
 }
 
+pub spec type Column =
+  | ok
+  | unreadable
+  | unknown_sender
+  | wrong_length
+  | bad_checksum
+  | replay
+  | stuck_counter
+  | after_gap
+  | dropped
+
+pub spec fn Tally.in_column(self, column: Column) -> Int {
+  match column {
+    :ok => @ok
+    :unreadable => @unreadable
+    :unknown_sender => @unknown_sender
+    :wrong_length => @wrong_length
+    :bad_checksum => @bad_checksum
+    :replay => @replay
+    :stuck_counter => @stuck_counter
+    :after_gap => @after_gap
+    :dropped => @dropped
+  }
+}
+
+// What a frame with these faults adds to a column.
+pub spec fn Faults.amount_in(self, column: Column) -> Int {
+  is_sound = @format is none
+  match column {
+    :ok => Int(is_sound and @counter is none)
+    :unreadable => Int(@format is some(:unreadable))
+    :unknown_sender => Int(@format is some(:unknown_sender))
+    :wrong_length => Int(@format is some(:wrong_length(_, _)))
+    :bad_checksum => Int(@format is some(:bad_checksum(_, _)))
+    :replay => Int(is_sound and @counter is some(:replay))
+    :stuck_counter => Int(is_sound and @counter is some(:stuck))
+    :after_gap => Int(is_sound and @counter is some(:gap(_, _)))
+    :dropped => if @counter is some(:gap(_, dropped)) { dropped } else { 0 }
+  }
+}
+
 // Counts a frame once. If it has two faults, that's under the one in its format.
 pub fn Tally.add(edit self, faults: Faults) {
   claim @counted() == (old self).counted() + 1
   claim @ok == old @ok + if faults.format is none and faults.counter is none { 1 } else { 0 }
   claim @dropped
     == old @dropped + if faults.counter is some(:gap(_, dropped)) { dropped } else { 0 }
+  claim every column: Column {
+    @in_column(column) == (old self).in_column(column) + faults.amount_in(column)
+  }
 
   match (faults.format, faults.counter) {
     (some(:unreadable), _) => @unreadable += 1
@@ -77,3 +121,12 @@ pub data SenderTally { name: Text, tally: Tally = Tally {} }
 // `senders` has each of the schema's senders. `total` also counts the frames from none of them.
 pub data Summary { total: Tally, senders: List<SenderTally> }
 pub Summary is Json
+
+// A frame that's unreadable or from an unknown sender is in no sender's tally. In each other
+// column, the total is the sum of the senders'.
+pub spec fn Summary.adds_up(self) -> Bool {
+  every column: Column {
+    @senders.sum(it => it.tally.in_column(column))
+      == if column is :unreadable | :unknown_sender { 0 } else { @total.in_column(column) }
+  }
+}
