@@ -1,5 +1,6 @@
 // Checks a log's frames against a schema, one at a time and in order.
 import ./counters { History }
+import ./frame_rules
 import ./log_lines { Frame }
 import ./schema { Schema, Sender }
 import ./tally { Column, Faults, FormatFault, SenderTally, Summary, Tally }
@@ -7,6 +8,8 @@ import ./tally { Column, Faults, FormatFault, SenderTally, Summary, Tally }
 type Controller { layout: Sender, history: History, tally: Tally = Tally {} }
 
 pub type Checker {
+  pub readonly schema: ProofOnly<Schema>,
+  pub readonly checked: ProofOnly<List<Frame?>> = proof_only([]),
   pub readonly frames: Int = 0,
   total: Tally = Tally {},
   controllers: List<Controller>,
@@ -21,18 +24,38 @@ pub type Checker {
       == if column is :unreadable | :unknown_sender { 0 } else { @total.in_column(column) }
   }
 
+  // All that the checker holds follows from the schema and the frames so far.
+  claim @frames == @checked.size
+  claim @controllers.size == @schema.senders.size
+  claim every name: Text {
+    @positions.get(name) == @schema.senders.find_where(it => it.name == name)
+  }
+  claim every at, controller in @controllers {
+    controller.layout == @schema.senders[at]
+      and controller.history.earlier == frame_rules.followed(controller.layout, @checked)
+      and every column: Column {
+        controller.tally.in_column(column)
+          == frame_rules.count(@schema, @checked, column, only: controller.layout.name)
+      }
+  }
+  claim every column: Column {
+    @total.in_column(column) == frame_rules.count(@schema, @checked, column, only: none)
+  }
+
 pub fn Checker.new(schema: Schema) -> Checker {
-  claim result.frames == 0
+  claim result.frames == 0 and result.schema == schema and result.checked.size == 0
 
   var positions = Map<Text, Size>()
   for at, sender in schema.senders { positions[sender.name] = at }
   controllers = schema.senders.map(layout => Controller { layout, history: History() })
-  Checker { controllers, positions }
+  Checker { schema: proof_only(schema), controllers, positions }
 }
 
 // Checks and counts the log's next frame, which is none if it couldn't be read.
 pub fn Checker.check(edit self, frame: Frame?) -> Faults {
   claim @frames == old @frames + 1
+  claim result == frame_rules.faults_of(@schema, old @checked, frame)
+  claim @checked == old @checked + [frame] and @schema == old @schema
 
   faults = match frame {
     none => Faults { format: :unreadable }
@@ -42,6 +65,7 @@ pub fn Checker.check(edit self, frame: Frame?) -> Faults {
     }
   }
 
+  @checked = proof_only(@checked + [frame])
   @frames += 1
   @total.add(faults)
   faults
@@ -54,6 +78,7 @@ pub fn Checker.summary(self) -> Summary {
       + result.total.unknown_sender
     == @frames
   claim result.adds_up()
+  claim frame_rules.is_tally_of(result, @schema, @checked)
 
   senders = @controllers.map(it => SenderTally { name: it.layout.name, tally: it.tally })
   Summary { total: @total, senders }
@@ -66,6 +91,8 @@ fn Controller.check(edit self, bytes: [u8]) -> Faults {
   }
 
   claim result.format == format_fault(@layout, bytes)
+  claim result == frame_rules.faults_by(@layout, old @history.earlier, bytes)
+  claim @history.earlier == frame_rules.with_frame(@layout, old @history.earlier, bytes)
 
   var faults = Faults { format: format_fault(@layout, bytes) }
   if @layout.counter_in(bytes) is some(counter) {
@@ -83,6 +110,7 @@ fn format_fault(layout: Sender, bytes: [u8]) -> FormatFault? {
   // With an inverted sum among them, a sound frame's bytes add up to 255.
   claim (result is none) == (bytes.size == layout.length and bytes.sum() % 256 == 255)
   claim result is none | some(:wrong_length(_, _)) | some(:bad_checksum(_, _))
+  claim result == frame_rules.format_fault(layout, bytes)
 
   if bytes.size != layout.length {
     return :wrong_length(found: bytes.size, expected: layout.length)

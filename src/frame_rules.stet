@@ -1,0 +1,112 @@
+// Says what a log's faults and tally have to be, given its frames. None of this runs. The checker
+// is proved to agree with it, so keep it apart from the checker's code.
+import ./counters { Sent }
+import ./log_lines { Frame }
+import ./schema { Schema, Sender }
+import ./tally { Column, Faults, FormatFault, Summary }
+
+// The faults of a frame that comes after `before`. A frame that couldn't be read is none.
+pub spec fn faults_of(schema: Schema, before: [Frame?], frame: Frame?) -> Faults {
+  found = frame else return Faults { format: :unreadable }
+  at = schema.senders.find_where(it => it.name == found.sender)
+    else return Faults { format: :unknown_sender }
+  faults_by(schema.senders[at], followed(schema.senders[at], before), found.bytes)
+}
+
+pub spec fn faults_by(layout: Sender, earlier: [Sent], bytes: [u8]) -> Faults {
+  format = format_fault(layout, bytes)
+  sent = as_sent(layout, bytes) else return Faults { format }
+  Faults { format, counter: counters.fault_after(earlier, sent) }
+}
+
+pub spec fn format_fault(layout: Sender, bytes: [u8]) -> FormatFault? {
+  if bytes.size != layout.length {
+    return :wrong_length(found: bytes.size, expected: layout.length)
+  }
+
+  found = bytes[layout.checksum_byte]
+  expected = u8(255 - (bytes.sum() - found) % 256)
+  if found == expected { none } else { :bad_checksum(found, expected) }
+}
+
+// The frames that this sender's next counter is judged by. Other senders' are no part of them.
+pub spec fn followed(layout: Sender, frames: [Frame?]) -> [Sent] {
+  if frames.size == 0 { return [] }
+  earlier = followed(layout, frames[..frames.size - 1])
+  if frames[frames.size - 1] is some(last) and last.sender == layout.name {
+    with_frame(layout, earlier, last.bytes)
+  } else {
+    earlier
+  }
+}
+
+// A replay is passed over, and so is a frame that's too short to have a counter.
+pub spec fn with_frame(layout: Sender, earlier: [Sent], bytes: [u8]) -> [Sent] {
+  sent = as_sent(layout, bytes) else return earlier
+  if counters.fault_after(earlier, sent) is some(:replay) { earlier } else { earlier + [sent] }
+}
+
+spec fn as_sent(layout: Sender, bytes: [u8]) -> Sent? {
+  byte = bytes.get(layout.counter_byte) else return none
+  Sent { counter: layout.counter_half(byte), payload: layout.data_in(bytes) }
+}
+
+// What these frames add to a column, or just those of them that are from one sender.
+pub spec fn count(schema: Schema, frames: [Frame?], column: Column, only: Str?) -> Int {
+  if frames.size == 0 { return 0 }
+  (before, last) = (frames[..frames.size - 1], frames[frames.size - 1])
+  is_counted = only is none or last?.sender == only
+  count(schema, before, column, only)
+    + if is_counted { faults_of(schema, before, last).amount_in(column) } else { 0 }
+}
+
+pub spec fn is_tally_of(summary: Summary, schema: Schema, frames: [Frame?]) -> Bool {
+  summary.senders.size == schema.senders.size
+    and (every at, sender in summary.senders { sender.name == schema.senders[at].name })
+    and every column: Column {
+      summary.total.in_column(column) == count(schema, frames, column, only: none)
+        and every sender in summary.senders {
+          sender.tally.in_column(column) == count(schema, frames, column, only: sender.name)
+        }
+    }
+}
+
+// SPEC.md's rules for two frames from one sender, whatever the rest of the bus sends between them.
+pub proof fn two_frames_of_a_sender(
+  schema: Schema,
+  layout: Sender,
+  before: [Frame?],
+  first: Frame,
+  between: [Frame?],
+  second: Frame,
+) {
+  require schema.senders.has(layout)
+    and first.sender == layout.name
+    and second.sender == layout.name
+  require first.bytes.size > layout.counter_byte and second.bytes.size > layout.counter_byte
+  require every other in between { other?.sender != some(first.sender) }
+
+  spec fault = faults_of(schema, before + [some(first)] + between, second).counter
+  spec (from, to) = (
+    layout.counter_half(first.bytes[layout.counter_byte]),
+    layout.counter_half(second.bytes[layout.counter_byte]),
+  )
+  claim if from == to and layout.data_in(first.bytes) == layout.data_in(second.bytes) {
+    fault is some(:replay)
+  }
+
+  claim if faults_of(schema, before, first).counter is not some(:replay) {
+    every k in 1..9 {
+      if to == (from + k) % 16 {
+        if k == 1 { fault is none } else { fault is some(:gap(_, dropped)) and dropped == k - 1 }
+      }
+    }
+  }
+
+  others_are_passed_over(layout, before + [some(first)], between)
+}
+
+proof fn others_are_passed_over(layout: Sender, before: [Frame?], others: [Frame?]) {
+  require every other in others { not (other is some(frame) and frame.sender == layout.name) }
+  claim followed(layout, before + others) == followed(layout, before)
+}
