@@ -11,10 +11,14 @@ const byte_order_mark = "\u{feff}"
 
 // Any line but a blank one or a comment counts as a frame, even if it can't be read.
 pub fn is_frame(line: [u8]) -> Bool {
+  claim result == not is_blank_or_comment(line)
+
   without_mark(line).trim_start().first() is some(first) and first != '#'
 }
 
 pub fn parse(line: [u8]) -> Frame? {
+  claim result == frame_spelled(line)
+
   var words = without_mark(line).words()
   time = try words.next()
   sender = try words.next()
@@ -30,8 +34,38 @@ pub fn parse(line: [u8]) -> Frame? {
 fn without_mark(line: [u8]) -> [u8] { line.strip_prefix(byte_order_mark) else line }
 
 fn is_time(word: [u8]) -> Bool {
+  claim result == spells_time(word)
+
   (seconds, fraction) = word.cut('.')
   word.size <= 32 and is_digits(seconds) and is_digits(fraction else "0")
 }
 
 fn is_digits(word: [u8]) -> Bool { not word.is_empty() and word.all(c => c.is_digit()) }
+
+spec fn words_on(line: [u8]) -> [List<u8>] {
+  if line.starts_with([0xef, 0xbb, 0xbf]) { line[3..].word_list() } else { line.word_list() }
+}
+
+pub spec fn is_blank_or_comment(line: [u8]) -> Bool {
+  words_on(line).size == 0 or words_on(line)[0].first() == some('#')
+}
+
+pub spec fn frame_spelled(line: [u8]) -> Frame? {
+  words = words_on(line)
+  if not (2 <= words.size <= 3 and spells_time(words[0]) and schema.spells_name(words[1])) {
+    return none
+  }
+
+  Frame {
+    time: try words[0].utf8(),
+    sender: try words[1].utf8(),
+    bytes: try codec.from_hex(words.get(2) else []),
+  }
+}
+
+// Digits, with at most one point, which is between two of them.
+spec fn spells_time(word: [u8]) -> Bool {
+  1 <= word.size <= 32 and every at, c in word {
+    c is '0'..='9' or c == '.' and 0 < at < word.size - 1 and not word[..at].has('.')
+  }
+}

@@ -9,7 +9,13 @@ const name_characters =
 
 // A sender's name can be printed in a report as it is.
 pub fn is_sender_name(name: [u8]) -> Bool {
+  claim result == spells_name(name)
+
   1 <= name.size <= 64 and name.all(c => name_characters.has(c))
+}
+
+pub spec fn spells_name(name: [u8]) -> Bool {
+  1 <= name.size <= 64 and every c in name { c is 'a'..='z' | 'A'..='Z' | '0'..='9' | '_' | '-' | '.' }
 }
 
 pub type SenderName = Text where is_sender_name(it), "must be 1 to 64 letters, digits, _, - or ."
