@@ -29,7 +29,7 @@
 7. Nobody outside my team sees or changes our logs, schemas or reports.
 
 ## Other rules
-- Frames are numbered from 1. Any line that isn't blank or a comment is a frame, even if it's unreadable. So is any line over 64 KiB.
+- Frames are numbered from 1. Any line that isn't blank or a comment is a frame, even if it's unreadable. So is any line over 64 KiB, not counting its LF or CR LF.
 - A frame's payload is all of it but its counter and its checksum.
 - A sender's first frame may have any counter.
 - A repeated counter with a different payload is a "stuck counter", and not 15 drops.

@@ -8,9 +8,52 @@ import ./schema
 pub data Frame { time: Str, sender: Str, bytes: List<u8> }
 
 const byte_order_mark = "\u{feff}"
+const max_line_bytes = 65_536
+
+// A line that arrives in pieces, without its LF. Of a long one, it keeps just enough to tell that
+// it's too long even if a CR is left off.
+pub type Line { pub readonly whole: ProofOnly<List<u8>> = proof_only([]), start: List<u8> = [] }
+  claim @start == @whole[..min(@whole.size, max_line_bytes + 2)]
+
+pub fn Line.new() -> Line {
+  claim result.whole.size == 0
+
+  Line {}
+}
+
+pub fn Line.extend(edit self, more: [u8]) {
+  claim @whole == old @whole + more
+
+  @start.extend(more.first_items(max_line_bytes + 2 - @start.size))
+  @whole = proof_only(@whole + more)
+}
+
+pub fn Line.clear(edit self) {
+  claim @whole.size == 0
+
+  @start.clear()
+  @whole = proof_only([])
+}
+
+pub fn Line.is_frame(self) -> Bool {
+  claim result == counts_as_frame(@whole)
+
+  @is_too_long() or is_frame(@start)
+}
+
+// Returns none if the frame can't be read.
+pub fn Line.frame(self) -> Frame? {
+  claim result == frame_on(@whole)
+
+  if @is_too_long() { none } else { parse(@start) }
+}
+
+fn Line.is_too_long(self) -> Bool {
+  (@start.strip_suffix("\r") else @start).size > max_line_bytes
+}
 
 // Any line but a blank one or a comment counts as a frame, even if it can't be read.
-pub fn is_frame(line: [u8]) -> Bool {
+fn is_frame(line: [u8]) -> Bool {
   claim result == not is_blank_or_comment(line)
 
   without_mark(line).trim_start().first() is some(first) and first != '#'
@@ -42,11 +85,32 @@ fn is_time(word: [u8]) -> Bool {
 
 fn is_digits(word: [u8]) -> Bool { not word.is_empty() and word.all(c => c.is_digit()) }
 
+// The frames on these lines, in order.
+pub spec fn frames_on(lines: [List<u8>]) -> [Frame?] {
+  claim result.size == lines.count(line => counts_as_frame(line))
+
+  last = lines.last() else return []
+  before = frames_on(lines[..lines.size - 1])
+  if counts_as_frame(last) { before + [frame_on(last)] } else { before }
+}
+
+pub spec fn counts_as_frame(line: [u8]) -> Bool {
+  is_over_64_kib(line) or not is_blank_or_comment(line)
+}
+
+pub spec fn frame_on(line: [u8]) -> Frame? {
+  if is_over_64_kib(line) { none } else { frame_spelled(line) }
+}
+
+spec fn is_over_64_kib(line: [u8]) -> Bool {
+  line.size - Int(line.last() == some('\r')) > 64 * 1024
+}
+
 spec fn words_on(line: [u8]) -> [List<u8>] {
   if line.starts_with([0xef, 0xbb, 0xbf]) { line[3..].word_list() } else { line.word_list() }
 }
 
-pub spec fn is_blank_or_comment(line: [u8]) -> Bool {
+spec fn is_blank_or_comment(line: [u8]) -> Bool {
   words_on(line).size == 0 or words_on(line)[0].first() == some('#')
 }
 

@@ -1,18 +1,28 @@
 // Turns a log into its report, a chunk at a time, since neither may fit in memory.
-import streams
 import unicode
 import ./conformance { Checker }
 import ./counters { CounterFault }
-import ./log_lines { Frame }
+import ./frame_rules
+import ./log_lines { Frame, Line }
 import ./schema { Schema }
 import ./tally { FormatFault, Summary, Tally }
 
-const max_line_bytes = 65_536
-
-pub unique type Writer { checker: Checker, lines: streams.LineReader }
+pub unique type Writer {
+  pub readonly log: ProofOnly<List<u8>> = proof_only([]),
+  pub readonly ended_lines: ProofOnly<List<List<u8>>> = proof_only([]),
+  pub readonly checker: Checker,
+  line_number: Int = 1,
+  line: Line,
+}
+  // However the log was cut into chunks, the checker has had each of its frames once, in order.
+  claim @log.parts('\n') == @ended_lines + [@line.whole]
+  claim @checker.checked == log_lines.frames_on(@ended_lines)
+  claim @line_number == @ended_lines.size + 1
 
 pub fn Writer.new(schema: Schema) -> Writer {
-  Writer { checker: Checker(schema), lines: streams.LineReader.new(max_line_bytes) }
+  claim result.log.size == 0 and result.checker.schema == schema
+
+  Writer { checker: Checker(schema), line: Line() }
 }
 
 pub fn heading(log_name: Str, schema_version: Int) -> Text {
@@ -20,32 +30,71 @@ pub fn heading(log_name: Str, schema_version: Int) -> Text {
 }
 
 // Takes the log's next bytes, and returns the report's lines about them.
-pub fn Writer.add(edit self, take chunk: List<u8>) -> Text { @check_lines(chunk, is_last: false) }
+pub fn Writer.add(edit self, chunk: [u8]) -> Text {
+  claim @log == old @log + chunk and @checker.schema == old @checker.schema
+
+  var text = "", rest = chunk
+  while rest.find('\n') is some(end) {
+    invariant @log + rest == old @log + chunk and @checker.schema == old @checker.schema
+
+    @extend_line(rest[..end])
+    @end_line(edit text)
+    rest = rest[end + 1..]
+  }
+
+  @extend_line(rest)
+  text
+}
 
 // Returns the rest of the report, once the whole log has been added.
 pub fn Writer.finish(edit self) -> Text {
-  last_faults = @check_lines([], is_last: true)
+  claim @ended_lines == (old @log).parts('\n') and @checker.schema == old @checker.schema
+
+  var last_faults = ""
+  @end_line(edit last_faults)
   summary = @summary()
   none_found = if summary.total.ok == summary.total.frames() { "none\n" } else { "" }
   "{last_faults}{none_found}\nTally\n{tally_table(summary)}\nResult: {verdict(summary)}\n"
 }
 
-pub fn Writer.summary(self) -> Summary { @checker.summary() }
+pub fn Writer.summary(self) -> Summary {
+  claim frame_rules.is_tally_of(result, @checker.schema, log_lines.frames_on(@ended_lines))
+  claim result.total.counted() == @ended_lines.count(line => log_lines.counts_as_frame(line))
+  claim result.adds_up()
 
-fn Writer.check_lines(edit self, take chunk: List<u8>, is_last: Bool) -> Text {
-  var text = ""
-  loop {
-    has_line = @lines.next_from_buffer(edit chunk, is_last) catch too_long {
-      check_frame(edit @checker, too_long.number, none, edit text)
-      continue
-    }
+  @checker.summary()
+}
 
-    if not has_line { return text }
-    line = @lines.line()
-    if log_lines.is_frame(line) {
-      check_frame(edit @checker, @lines.number, log_lines.parse(line), edit text)
-    }
+fn Writer.extend_line(edit self, more: [u8]) {
+  proved require not more.has('\n')
+  claim @log == old @log + more and @ended_lines == old @ended_lines
+  claim @checker.schema == old @checker.schema
+
+  proof last_line_grows(@log, more)
+  @line.extend(more)
+  @log = proof_only(@log + more)
+}
+
+proof fn last_line_grows(log: [u8], more: [u8]) {
+  require not more.has('\n')
+
+  spec lines = log.parts('\n')
+  claim (log + more).parts('\n') == lines[..lines.size - 1] + [lines[lines.size - 1] + more]
+}
+
+fn Writer.end_line(edit self, edit text: Text) {
+  claim @log == old @log + ['\n'] and @ended_lines == (old @log).parts('\n')
+  claim @checker.schema == old @checker.schema
+
+  proof parts_join(@log, '\n', [])
+  if @line.is_frame() {
+    check_frame(edit @checker, @line_number, @line.frame(), edit text)
   }
+
+  @log = proof_only(@log + ['\n'])
+  @ended_lines = proof_only(@ended_lines + [@line.whole])
+  @line_number += 1
+  @line.clear()
 }
 
 // Adds a line to `text` for each of the frame's faults.

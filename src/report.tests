@@ -10,7 +10,7 @@ const chassis = Schema {
 
 fn report_on(log: [u8], chunk_size: Int = 4096) -> Text {
   var writer = Writer(chassis), text = ""
-  for chunk in log.chunks(chunk_size) { text.add(writer.add(copy chunk)) }
+  for chunk in log.chunks(chunk_size) { text.add(writer.add(chunk)) }
   text + writer.finish()
 }
 
@@ -55,7 +55,7 @@ test "the report lists each fault with its frame number, however the log is spli
 
 test "a mail's summary has a line for each sender" {
   var writer = Writer(chassis)
-  _ = writer.add(copy every_fault.bytes)
+  _ = writer.add(every_fault.bytes)
   _ = writer.finish()
   expect sender_lines(writer.summary()).lines() == [
     "brake: 5 frames (2 ok, 1 replayed, 1 with a stuck counter, 1 after a gap), and 1 dropped",
@@ -103,10 +103,18 @@ test "a log only conforms if every sender is in it" {
 }
 
 test "a line that's too long is one unreadable frame" {
-  long = "x".repeat(max_line_bytes * 2)
+  long = "x".repeat(2 * 65_536)
   text = report_on("{long}\n0 steer 00ff\n{long}", chunk_size: each(1000, 1_000_000))
   expect text.starts_with("frame 1, line 1: unreadable\nframe 3, line 3: unreadable\n\n")
   expect text.ends_with("faults in 2 of 3 frames\n")
+}
+
+test "a line of exactly 64 KiB is read, whatever it ends with, and a longer one isn't" {
+  line = each("0 steer 00ff", "# rig 4", "")
+  (ending, chunk_size) = (each("", "\n", "\r\n"), each(1000, 65_536, 65_537, 1_000_000))
+  expect report_on(line.pad_end(65_536) + ending, chunk_size) == report_on(line)
+  expect report_on(line.pad_end(65_537) + ending, chunk_size) == report_on("?")
+  expect report_on(line.pad_end(65_536) + "\r " + ending, chunk_size) == report_on("?")
 }
 
 type Piece = frame | comment_mark | newline | blank | byte(u8)
@@ -125,7 +133,7 @@ test "whatever a log holds, each frame is tallied once" (pieces: List<Piece>, si
   }
 
   var writer = Writer(chassis)
-  for chunk in log.chunks(size) { _ = writer.add(copy chunk) }
+  for chunk in log.chunks(size) { _ = writer.add(chunk) }
   _ = writer.finish()
   lines = log.split('\n').list().map(line => line.trim())
   expect writer.summary().total.frames() == lines.count(line => line.size > 0 and line[0] != '#')

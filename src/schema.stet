@@ -15,7 +15,8 @@ pub fn is_sender_name(name: [u8]) -> Bool {
 }
 
 pub spec fn spells_name(name: [u8]) -> Bool {
-  1 <= name.size <= 64 and every c in name { c is 'a'..='z' | 'A'..='Z' | '0'..='9' | '_' | '-' | '.' }
+  1 <= name.size <= 64
+    and every c in name { c is 'a'..='z' | 'A'..='Z' | '0'..='9' | '_' | '-' | '.' }
 }
 
 pub type SenderName = Text where is_sender_name(it), "must be 1 to 64 letters, digits, _, - or ."
