@@ -2,6 +2,7 @@
 import unicode
 import ./conformance { Checker }
 import ./counters { CounterFault }
+import ./fault_list
 import ./frame_rules
 import ./log_lines { Frame, Line }
 import ./schema { Schema }
@@ -19,7 +20,13 @@ pub unique type Writer {
   claim @checker.checked == log_lines.frames_on(@ended_lines)
   claim @line_number == @ended_lines.size + 1
 
+// What the report has to list for the lines that have ended.
+pub spec fn Writer.faults_so_far(self) -> [u8] {
+  fault_list.for_lines(@checker.schema, @ended_lines)
+}
+
 pub fn Writer.new(schema: Schema) -> Writer {
+  claim result.faults_so_far().size == 0
   claim result.log.size == 0 and result.checker.schema == schema
 
   Writer { checker: Checker(schema), line: Line() }
@@ -32,10 +39,13 @@ pub fn heading(log_name: Str, schema_version: Int) -> Text {
 // Takes the log's next bytes, and returns the report's lines about them.
 pub fn Writer.add(edit self, chunk: [u8]) -> Text {
   claim @log == old @log + chunk and @checker.schema == old @checker.schema
+  claim @faults_so_far() == (old self).faults_so_far() + result
 
   var text = "", rest = chunk
   while rest.find('\n') is some(end) {
     invariant @log + rest == old @log + chunk and @checker.schema == old @checker.schema
+
+    invariant @faults_so_far() == (old self).faults_so_far() + text
 
     @extend_line(rest[..end])
     @end_line(edit text)
@@ -49,9 +59,13 @@ pub fn Writer.add(edit self, chunk: [u8]) -> Text {
 // Returns the rest of the report, once the whole log has been added.
 pub fn Writer.finish(edit self) -> Text {
   claim @ended_lines == (old @log).parts('\n') and @checker.schema == old @checker.schema
+  claim ((old self).faults_so_far() + result).starts_with(
+    (if @faults_so_far().size == 0 { "none\n" } else { @faults_so_far() }) + "\nTally\n"
+  )
 
   var last_faults = ""
   @end_line(edit last_faults)
+  proof fault_list.is_empty_when_all_are_ok(@checker.schema, @ended_lines)
   summary = @summary()
   none_found = if summary.total.ok == summary.total.frames() { "none\n" } else { "" }
   "{last_faults}{none_found}\nTally\n{tally_table(summary)}\nResult: {verdict(summary)}\n"
@@ -85,6 +99,8 @@ proof fn last_line_grows(log: [u8], more: [u8]) {
 fn Writer.end_line(edit self, edit text: Text) {
   claim @log == old @log + ['\n'] and @ended_lines == (old @log).parts('\n')
   claim @checker.schema == old @checker.schema
+  claim (old self).faults_so_far() + text[(old text).size..] == @faults_so_far()
+    and text.starts_with(old text)
 
   proof parts_join(@log, '\n', [])
   if @line.is_frame() {
@@ -99,6 +115,16 @@ fn Writer.end_line(edit self, edit text: Text) {
 
 // Adds a line to `text` for each of the frame's faults.
 fn check_frame(edit checker: Checker, line_number: Int, frame: Frame?, edit text: Text) {
+  spec before = old checker.checked
+  claim checker.checked == before + [frame] and checker.schema == old checker.schema
+  claim text
+    == old text + fault_list.entries(
+      before.size + 1,
+      line_number,
+      frame,
+      frame_rules.faults_of(checker.schema, before, frame),
+    )
+
   faults = checker.check(frame)
   if faults.format is none and faults.counter is none { return }
 
@@ -109,6 +135,8 @@ fn check_frame(edit checker: Checker, line_number: Int, frame: Frame?, edit text
 }
 
 fn describe_format(fault: FormatFault) -> Text {
+  claim result == fault_list.format_words(fault)
+
   match fault {
     :unreadable => "unreadable"
     :unknown_sender => "unknown sender"
@@ -119,6 +147,8 @@ fn describe_format(fault: FormatFault) -> Text {
 }
 
 fn describe_counter(fault: CounterFault) -> Text {
+  claim result == fault_list.counter_words(fault)
+
   match fault {
     :replay => "replay"
     :stuck => "stuck counter, repeated with a different payload"
@@ -128,6 +158,11 @@ fn describe_counter(fault: CounterFault) -> Text {
 
 // The outcome in a few words. A log only conforms if every sender was heard from.
 pub fn verdict(summary: Summary) -> Text {
+  spec has_faults = summary.total.ok < summary.total.counted()
+  spec all_were_heard = summary.total.counted() != 0
+    and every sender in summary.senders { sender.tally.counted() != 0 }
+  claim result.starts_with("conforms") == (all_were_heard and not has_faults)
+
   frames = summary.total.frames()
   counted = frames.with_noun("frame", "frames")
   silent = summary.senders.count(sender => sender.tally.frames() == 0)

@@ -1,0 +1,59 @@
+// Says, byte for byte, what a report's list of faults has to be. None of this runs. The report's
+// writer is proved to agree with it, so keep it apart from the writer's code.
+import ./counters { CounterFault }
+import ./frame_rules
+import ./log_lines { Frame }
+import ./schema { Schema }
+import ./tally { Faults, FormatFault }
+
+pub spec fn for_lines(schema: Schema, lines: [List<u8>]) -> [u8] {
+  last = lines.last() else return []
+  before = lines[..lines.size - 1]
+  if not log_lines.counts_as_frame(last) { return for_lines(schema, before) }
+
+  (earlier, frame) = (log_lines.frames_on(before), log_lines.frame_on(last))
+  faults = frame_rules.faults_of(schema, earlier, frame)
+  for_lines(schema, before) + entries(earlier.size + 1, lines.size, frame, faults)
+}
+
+// A line for each of one frame's faults.
+pub spec fn entries(frame_number: Int, line_number: Int, frame: Frame?, faults: Faults) -> [u8] {
+  place = "frame "
+    + signed_decimal(frame_number)
+    + ", line "
+    + signed_decimal(line_number)
+    + if frame is some(found) { ", time " + found.time + ", " + found.sender } else { "" }
+  (if faults.format is some(fault) { place + ": " + format_words(fault) + "\n" } else { [] })
+    + if faults.counter is some(fault) { place + ": " + counter_words(fault) + "\n" } else { [] }
+}
+
+pub spec fn format_words(fault: FormatFault) -> [u8] {
+  match fault {
+    :unreadable => "unreadable"
+    :unknown_sender => "unknown sender"
+    :wrong_length(found, expected) =>
+      "wrong length, " + amount(found, "byte") + " instead of " + signed_decimal(expected)
+    :bad_checksum(found, expected) =>
+      "bad checksum, " + found.hex(2) + " instead of " + expected.hex(2)
+  }
+}
+
+pub spec fn counter_words(fault: CounterFault) -> [u8] {
+  match fault {
+    :replay => "replay"
+    :stuck => "stuck counter, repeated with a different payload"
+    :gap(from, dropped) =>
+      amount(dropped, "frame") + " dropped after counter " + signed_decimal(from)
+  }
+}
+
+spec fn amount(count: Int, noun: [u8]) -> [u8] {
+  decimal_with_commas(count) + " " + noun + if count == 1 { "" } else { "s" }
+}
+
+// The list and the tally agree on whether the log has any faults.
+pub proof fn is_empty_when_all_are_ok(schema: Schema, lines: [List<u8>]) {
+  spec frames = log_lines.frames_on(lines)
+  spec ok = frame_rules.count(schema, frames, :ok, only: none)
+  claim ok <= frames.size and (for_lines(schema, lines).size == 0) == (ok == frames.size)
+}
