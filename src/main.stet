@@ -23,7 +23,8 @@ import ./teams
 import ./versions
 
 // A team's rows can only be read for one of its engineers, or for a job that one of them started.
-claim never uses private_rows.read_as except [access.viewer_for, access.work_for]
+// The rules look inside a run too, but only to refuse a change.
+claim never uses private_rows.read_as except [access.viewer_for, access.work_for, state.State.rules]
 
 fn add_routes(edit router: http.Router<Text>, outbox: Outbox) {
   from outbox

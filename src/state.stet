@@ -53,6 +53,8 @@ pub data Run {
   delivery: Delivery = :pending,
 }
 
+pub fn Run.is_finished(self) -> Bool { @stage is :done(_, _) | :failed(_) }
+
 pub data RunId { team: Text, log: Text, run: Text }
 pub RunId is Json { is_saved = true }
 
@@ -116,5 +118,45 @@ pub State is saved_state.Stored {
     none_left =
       logs.all_changes(before.logs, (key, _, _) => logs.has(key) or runs.count_under(key) == 0)
     tx.guard_rule("a run is kept for just as long as its log", has_log and none_left)
+
+    starts_queued = runs.all_changes(before.runs, ((team, _, _), old_row, new_row) => {
+      stored = new_row else return true
+      run = stored.read(private_rows.read_as(stored.owner)) else return false
+      old_row is not none
+        or run.engineer == tx.user_id
+          and schemas.has((team, run.schema_version))
+          and run.stage is :queued
+          and run.delivery is :pending
+    })
+
+    tx.guard_rule(
+      "a run starts in the queue, for its engineer and a published schema",
+      starts_queued,
+    )
+
+    only_advances = runs.all_changes(before.runs, (_, old_row, new_row) => {
+      (some(old_stored), some(new_stored)) = (old_row, new_row) else return true
+      reader = private_rows.read_as(old_stored.owner)
+      old_stored.read(reader) is some(was)
+        and new_stored.read(reader) is some(now)
+        and was.may_become(now)
+    })
+
+    tx.guard_rule("a run only moves forward, and a finished one is never rewritten", only_advances)
   }
+}
+
+// Only a run's stage changes until it finishes. After that only its delivery does, and just once.
+fn Run.may_become(self, next: Run) -> Bool {
+  if @is_finished() {
+    return @delivery is :pending and next == Run { ..self, delivery: next.delivery }
+  }
+
+  is_next_stage = match next.stage {
+    :queued => false
+    :written(_) | :failed(_) => true
+    :done(file, _) => @stage == :written(file)
+  }
+
+  is_next_stage and next == Run { ..self, stage: next.stage }
 }
