@@ -9,3 +9,5 @@ limits src/main.stet
   may connect to $SMTP
   // These reach a run without asking who is calling, so they're only for background jobs.
   only src/access, src/checking, src/mailing may use src/access.work_for, src/access.update_run
+  // A change that skipped its proof would only have the rules checked as it runs.
+  nobody may use saved_state.Tx.skip_proof

@@ -3,6 +3,7 @@
 import error
 import server/http { SignedIn }
 import server/private_rows { Private, Reader }
+import server/saved_state { Tx }
 import ./schema { Schema }
 import ./state { BusLog, Run, RunId, State }
 
@@ -15,6 +16,13 @@ pub fn viewer_for(state: State, caller: SignedIn<Text>, team: Str) -> Viewer {
 
   if not state.is_in_team(caller.id, team) { fail error.not_found() }
   Viewer { reader: private_rows.read_as(team) }
+}
+
+// Use this inside a change, since the rules about stored rows go by whom the change is for.
+pub fn writer_for(state: State, tx: Tx, caller: SignedIn<Text>, team: Str) -> Viewer {
+  require tx.user_id == caller.id
+
+  viewer_for(state, caller, team)
 }
 
 pub fn Viewer.team(self) -> Str { @reader.owner }

@@ -103,7 +103,7 @@ fn write_report(id: RunId) -> Outcome {
     () => source.next(),
     database,
     (state, _, file) => access.update_run(edit state, id, run => {
-      if run.stage is :queued | :written(_) { run.stage = :written(file) }
+      if not run.is_finished() { run.stage = :written(file) }
     }),
   )
 
@@ -112,6 +112,7 @@ fn write_report(id: RunId) -> Outcome {
 
 fn save_outcome(edit state: State, edit tx: Tx, id: RunId, outcome: Outcome) {
   access.update_run(edit state, id, run => {
+    if run.is_finished() { panic("a run's job ends in the change that finishes it") }
     run.stage = match (outcome, run.stage) {
       (:found(findings), :written(file)) => :done(file, findings)
       (:no_room, _) => :failed(:no_room)

@@ -45,13 +45,13 @@ fn upload(
     edit out,
     database,
     // This runs before the body is read, and again in the change that saves it.
-    (state, _) => {
-      viewer = access.viewer_for(state, caller, team)
+    (state, tx) => {
+      viewer = access.writer_for(state, tx, caller, team)
       checking.require_can_start(state, viewer, given.schema)
       viewer.team()
     },
     (state, tx, file) => {
-      viewer = access.viewer_for(state, caller, team)
+      viewer = access.writer_for(state, tx, caller, team)
       log = tx.new_id()
       state.logs.insert((team, log), Private(team, BusLog {
         name: given.name,
@@ -81,8 +81,8 @@ fn list(
 }
 
 fn delete(caller: SignedIn<Text>, request: Request, team: Str, log: Str) -> Response {
-  database.write(request, caller, (state, _) => {
-    _ = access.viewer_for(state, caller, team).open(state.logs.get((team, log)))
+  database.write(request, caller, (state, tx) => {
+    _ = access.writer_for(state, tx, caller, team).open(state.logs.get((team, log)))
     state.logs.remove((team, log))
     _ = state.runs.remove_range(:under((team, log)))
     http.empty(204)

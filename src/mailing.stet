@@ -36,7 +36,11 @@ pub fn add_background_work(edit router: http.Router<Text>, outbox: Outbox) {
 }
 
 fn save_delivery(edit state: State, edit _tx: Tx, id: RunId, delivery: Delivery) {
-  access.update_run(edit state, id, run => run.delivery = delivery)
+  access.update_run(edit state, id, run => {
+    is_awaited = run.is_finished() and run.delivery is :pending
+    if not is_awaited { panic("a run's mail is queued once, as it finishes") }
+    run.delivery = delivery
+  })
 }
 
 fn try_mail(outbox: Outbox, job: jobs.Job<RunId>) -> Delivery {

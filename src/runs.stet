@@ -29,7 +29,7 @@ fn run_again(
   wanted: Rerun,
 ) -> Response {
   database.write(request, caller, (state, tx) => {
-    viewer = access.viewer_for(state, caller, team)
+    viewer = access.writer_for(state, tx, caller, team)
     if not state.logs.has((team, log)) { fail error.not_found() }
     run = checking.start_run(edit state, edit tx, viewer, log, wanted.schema)
     Accepted(Started { log, run }).respond()

@@ -82,34 +82,41 @@ pub State is saved_state.Stored {
   keeps_files = true
 
   // This runs after every change, whichever route or job made it. If a rule is broken, nothing is
-  // saved.
+  // saved. Each `proved require` shows that no route or job breaks its rule.
   fn rules(before: State, after: State, edit tx: Tx) {
     // A new table won't compile until it's listed here.
     State { teams, schemas, logs, runs } = after
 
     by_own_engineer = teams.all_old_rows(before.teams, team => team.engineers.has(tx.user_id))
-    tx.guard_rule("only a team's engineers change it", by_own_engineer)
+    kept_by_own_engineer = tx.keeps_rule("only a team's engineers change it", by_own_engineer)
+    proved require kept_by_own_engineer
 
     only_published = schemas.all_changes(before.schemas, ((team, _), old_row, new_row) => {
       old_row is none and new_row?.owner == team and before.is_in_team(tx.user_id, team)
     })
 
-    tx.guard_rule("a team's engineers add its schemas, which never change", only_published)
+    kept_only_published =
+      tx.keeps_rule("a team's engineers add its schemas, which never change", only_published)
+    proved require kept_only_published
 
-    logs_kept = logs.all_changes(before.logs, ((team, _), old_row, new_row) => {
+    logs_fixed = logs.all_changes(before.logs, ((team, _), old_row, new_row) => {
       before.is_in_team(tx.user_id, team)
         and (new_row is none or old_row is none and new_row?.owner == team)
     })
 
-    tx.guard_rule("a team's engineers add and delete its logs, which never change", logs_kept)
+    kept_logs_fixed =
+      tx.keeps_rule("a team's engineers add and delete its logs, which never change", logs_fixed)
+    proved require kept_logs_fixed
 
-    runs_kept = runs.all_changes(before.runs, ((team, _, _), old_row, new_row) => {
+    runs_owned = runs.all_changes(before.runs, ((team, _, _), old_row, new_row) => {
       is_job = tx.user_id == "" and old_row is not none and new_row is not none
       (is_job or before.is_in_team(tx.user_id, team))
         and (new_row is none or new_row?.owner == team)
     })
 
-    tx.guard_rule("a team's engineers start its runs, and jobs carry them out", runs_kept)
+    kept_runs_owned =
+      tx.keeps_rule("a team's engineers start its runs, and jobs carry them out", runs_owned)
+    proved require kept_runs_owned
 
     has_log = runs.all_changes(
       before.runs,
@@ -117,7 +124,9 @@ pub State is saved_state.Stored {
     )
     none_left =
       logs.all_changes(before.logs, (key, _, _) => logs.has(key) or runs.count_under(key) == 0)
-    tx.guard_rule("a run is kept for just as long as its log", has_log and none_left)
+    kept_with_log =
+      tx.keeps_rule("a run is kept for just as long as its log", has_log and none_left)
+    proved require kept_with_log
 
     starts_queued = runs.all_changes(before.runs, ((team, _, _), old_row, new_row) => {
       stored = new_row else return true
@@ -129,10 +138,11 @@ pub State is saved_state.Stored {
           and run.delivery is :pending
     })
 
-    tx.guard_rule(
+    kept_starts_queued = tx.keeps_rule(
       "a run starts in the queue, for its engineer and a published schema",
       starts_queued,
     )
+    proved require kept_starts_queued
 
     only_advances = runs.all_changes(before.runs, (_, old_row, new_row) => {
       (some(old_stored), some(new_stored)) = (old_row, new_row) else return true
@@ -142,7 +152,11 @@ pub State is saved_state.Stored {
         and was.may_become(now)
     })
 
-    tx.guard_rule("a run only moves forward, and a finished one is never rewritten", only_advances)
+    kept_only_advances = tx.keeps_rule(
+      "a run only moves forward, and a finished one is never rewritten",
+      only_advances,
+    )
+    proved require kept_only_advances
   }
 }
 

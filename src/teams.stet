@@ -3,7 +3,7 @@ import error
 import json { Json }
 import server/http { Created, Reply, Request, Response, SignedIn }
 import server/verbs { Verbs }
-import ./access
+import ./access { Viewer }
 import ./paging { Page }
 import ./state { database, Name, State, Team }
 
@@ -42,8 +42,7 @@ fn list(caller: SignedIn<Text>, request: Request, wanted: paging.Wanted) -> Page
   })
 }
 
-fn team_of(state: State, caller: SignedIn<Text>, team: Str) -> Team {
-  viewer = access.viewer_for(state, caller, team)
+fn team_of(state: State, viewer: Viewer) -> Team {
   state.teams.get(viewer.team()) else panic("a viewer's team exists")
 }
 
@@ -53,7 +52,7 @@ data Engineers is Json { items: List<EngineerView> }
 
 fn add_engineer(caller: SignedIn<Text>, request: Request, team: Str, new: NewEngineer) -> Response {
   database.write(request, caller, (state, tx) => {
-    var found = team_of(state, caller, team)
+    var found = team_of(state, access.writer_for(state, tx, caller, team))
     member = tx.members.by_name(new.email)
       else fail error.not_found("nobody has signed up with that address")
     _ = found.engineers.push_unique(member.id)
@@ -67,7 +66,10 @@ fn add_engineer(caller: SignedIn<Text>, request: Request, team: Str, new: NewEng
 }
 
 fn list_engineers(caller: SignedIn<Text>, request: Request, team: Str) -> Engineers {
-  ids = database.read(request, state => team_of(state, caller, team).engineers)
+  ids = database.read(
+    request,
+    state => team_of(state, access.viewer_for(state, caller, team)).engineers,
+  )
   members = database.members()
   items = ids.map(id => {
     member = members.get(id) else panic("accounts are never removed")
@@ -79,7 +81,7 @@ fn list_engineers(caller: SignedIn<Text>, request: Request, team: Str) -> Engine
 
 fn remove_engineer(caller: SignedIn<Text>, request: Request, team: Str, id: Str) -> Response {
   database.write(request, caller, (state, tx) => {
-    found = team_of(state, caller, team)
+    found = team_of(state, access.writer_for(state, tx, caller, team))
     if not found.engineers.has(id) { fail error.not_found() }
     engineers = found.engineers.filter(other => other != id)
     if engineers.is_empty() {

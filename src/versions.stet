@@ -25,8 +25,8 @@ data VersionView is Json { version: Int, senders: List<Sender> }
 data Versions is Json { versions: List<Int> }
 
 fn publish(caller: SignedIn<Text>, request: Request, team: Str, schema: Schema) -> Response {
-  database.write(request, caller, (state, _) => {
-    viewer = access.viewer_for(state, caller, team)
+  database.write(request, caller, (state, tx) => {
+    viewer = access.writer_for(state, tx, caller, team)
     version = state.schemas.count_under(viewer.team()) + 1
     if version > max_versions {
       fail error.conflict("the team has too many schema versions", code: "too_many_versions")
