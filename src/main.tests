@@ -6,9 +6,9 @@ import tasks
 import server/access_test { Customer }
 import server/request_search
 import server/scenarios {
-  Reply, TestClient, anonymous, as_user, becomes_true, checkpoint, consistently,
-  count_files_containing, kill, last_as_reply, mail_relay_address, power_loss, set_disk_fault,
-  set_peer, start, stored_rows, wait,
+  DiskFault, Reply, TestClient, anonymous, as_user, becomes_true, checkpoint, consistently,
+  count_files_containing, kill, last_as_reply, mail_relay_address, main_host, power_loss,
+  remove_file, set_disk_fault, set_peer, start, stored_rows, wait, write_file,
 }
 import ./schema { Schema, Sender }
 
@@ -356,6 +356,73 @@ test "an engineer is told if there's no room for a log or for its report" with s
     expect delivery_of(ann, run) == "sent_without_report"
     expect last_as_reply(since.outgoing_calls("MAIL")).contains("reports fill their quota")
     expect ann.get(run).text_at("status") == "failed" and ann.get("{run}/report").status() == 409
+  })
+}
+
+test "a mail is tried for 3 days, and then given up" with scenarios {
+  with_server(() => {
+    ann = sign_up("ann")
+    team = team_with_schema(ann)
+    set_peer("smtp", each(:down, :stall, :status(451)))
+    run = run_path(team, upload(ann, team))
+    wait(20m)  // The days count from the first failure, which a longer wait's jumps would put off.
+    wait(71h)
+    expect ann.get(run).text_at("mail") == "pending"
+    wait(2h)
+    expect ann.get(run).text_at("mail") == "not_sent"
+
+    since = checkpoint()
+    set_peer("smtp", :ok, optional: true)
+    wait(1h)
+    expect since.outgoing_calls("MAIL").is_empty() and ann.get("{run}/report").status() == 200
+  })
+}
+
+type Damage = missing | cut_short | changed
+
+fn damage_sample_log(damage: Damage) {
+  files = main_host().edit_disk(disk => disk.files.entry_list())
+  file = files.first_where(it => it.value.starts_with(sample_log)) else panic("it was uploaded")
+  match damage {
+    :missing => remove_file(file.key)
+    :cut_short => write_file(file.key, file.value[..36])
+    :changed => write_file(file.key, file.value.replace("0211ec", "0111ed"))
+  }
+}
+
+test "a run of a damaged log is tried for 6 hours, and then its engineer is told" with scenarios {
+  damage = each(Damage.all)
+  with_server(() => {
+    ann = sign_up("ann")
+    team = team_with_schema(ann)
+    uploaded = upload(ann, team)
+    expect delivery_of(ann, run_path(team, uploaded)) == "sent"
+    damage_sample_log(damage)
+    run = run_path(team, ann.post("{team}/logs/{uploaded.text_at("log")}/runs", `{"schema":1}`))
+
+    since = checkpoint()
+    wait(5h + 50m)
+    expect ann.get(run).text_at("status") == "queued" and since.outgoing_calls("MAIL").is_empty()
+    wait(40m)
+    expect ann.get(run).text_at("status") == "failed" and ann.get("{run}/report").status() == 409
+    expect delivery_of(ann, run) == "sent_without_report"
+    mails = since.outgoing_calls("MAIL ann@example.com")
+    expect mails.size == 1 and mails[0].contains("because of an error on the server")
+  })
+}
+
+test "a run outlasts a disk that fails for longer than 6 hours" with scenarios {
+  fault = each(DiskFault.full, :error)
+  with_server(() => {
+    ann = sign_up("ann")
+    team = team_with_schema(ann)
+    set_disk_fault(:slow(500ms))
+    run = run_path(team, upload(ann, team))
+    set_disk_fault(fault)
+    wait(8h)
+    expect ann.get(run).text_at("status") == "queued"
+    set_disk_fault(:ok)
+    expect delivery_of(ann, run) == "sent"
   })
 }
 
