@@ -73,10 +73,13 @@ fn start_team(founder: TestClient) -> Text {
   "/teams/{id}"
 }
 
+fn invite(by: TestClient, team: Str, name: Str) -> Reply {
+  by.post("{team}/engineers", json.object().put("email", "{name}@example.com").finish())
+}
+
 // Returns the path that removes them again.
 fn add_engineer(by: TestClient, team: Str, name: Str) -> Text {
-  added = by.post("{team}/engineers", json.object().put("email", "{name}@example.com").finish())
-  "{team}/engineers/{added.text_at("id")}"
+  "{team}/engineers/{invite(by, team, name).text_at("id")}"
 }
 
 test "a colleague is in the team from when they're added until they're removed" with scenarios {
@@ -108,6 +111,26 @@ test "when a team's last two engineers leave at once, one has to stay" with scen
   })
 }
 
+test "a team has up to 200 engineers, however many are added at once" with scenarios {
+  set_time_limit(2m)
+  with_server(() => {
+    ann = sign_up("ann")
+    team = start_team(ann)
+    names = List.filled_by(202, i => sign_up("eng{i}").name)
+    paths = names[..198].map(name => add_engineer(ann, team, name))
+
+    replies = tasks.map(names[198..], name => invite(ann, team, name))
+    expect replies.map(it => it.status()).sorted() == [201, 409, 409, 409]
+    expect replies.count(it => it.contains("team_full")) == 3
+    expect ann.get("{team}/engineers").int_at("items.size") == 200
+
+    // Someone who's in the team already takes no more room, and someone who leaves makes room.
+    expect invite(ann, team, "eng0").status() == 201 and ann.delete(paths[0]).status() == 204
+    refused = replies.find_where(it => it.status() == 409) else panic("three were refused")
+    expect invite(ann, team, names[198 + refused]).status() == 201
+  })
+}
+
 // Its frames have the counter first and the checksum last.
 fn publish(by: TestClient, team: Str, sender: Str = "brake", length: Int = 3) -> Reply {
   layout = Sender { name: sender, length, counter_byte: 0, checksum_byte: length - 1 }
@@ -127,6 +150,21 @@ test "schemas that are published together each get a version of their own" with 
     }
 
     expect ann.get("{team}/schemas/4").status() == 404
+  })
+}
+
+test "a team has up to 1,000 schema versions, however many are published at once" with scenarios {
+  set_time_limit(2m)
+  with_server(() => {
+    ann = sign_up("ann")
+    team = start_team(ann)
+    for version in 1..1000 { expect publish(ann, team).int_at("version") == version }
+
+    replies = tasks.map_index(3, _ => publish(ann, team))
+    expect replies.map(it => it.status()).sorted() == [201, 409, 409]
+    expect replies.count(it => it.contains("too_many_versions")) == 2
+    expect ann.get("{team}/schemas").int_at("versions.size") == 1000
+    expect publish(ann, start_team(ann)).int_at("version") == 1
   })
 }
 

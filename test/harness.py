@@ -79,12 +79,17 @@ class Service:
         self.server.kill()
         self.server.wait()
 
-    def request(self, method, path, body=None, headers={}):
+    def send(self, method, path, body=None, headers={}):
+        """Returns the reply's status and its body."""
         connection = http.client.HTTPConnection("127.0.0.1", int(os.environ["PORT"]), timeout=300)
         connection.request(method, path, body, self.headers | headers)
         reply = connection.getresponse()
-        assert reply.status < 300, (method, path, reply.status, reply.read())
-        return reply.read()
+        return reply.status, reply.read()
+
+    def request(self, method, path, body=None, headers={}):
+        status, reply = self.send(method, path, body, headers)
+        assert status < 300, (method, path, status, reply)
+        return reply
 
     def call(self, method, path, value=None):
         body = None if value is None else json.dumps(value, indent=4)
