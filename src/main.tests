@@ -10,6 +10,7 @@ import server/scenarios {
   count_files_containing, kill, last_as_reply, mail_relay_address, main_host, power_loss,
   remove_file, set_disk_fault, set_peer, start, stored_rows, wait, write_file,
 }
+import server/two_worlds
 import ./schema { Schema, Sender }
 
 fn with_server(scene: fn()) {
@@ -514,6 +515,29 @@ fn set_up_customer(name: Str) -> Customer {
 test "each route keeps teams apart" with scenarios {
   set_time_limit(5m)
   access_test.run(with_server, set_up_customer)
+}
+
+// The scene is played with and without Ann's secret, and outsiders have to be sent the same bytes.
+// Bo has rows of his own, so that his lists, counts and version numbers are compared too.
+test "an outsider can't tell that a team has a schema, a log or a report" with scenarios {
+  set_time_limit(10m)
+  two_worlds.run(with_server, worlds => {
+    (ann, bo) = (sign_up("ann"), sign_up("bo"))
+    (anns, bos) = (team_with_schema(ann), team_with_schema(bo))
+    _ = finished(bo, run_path(bos, upload(bo, bos)))
+    secret = worlds.secretly(owner: ann, outsiders: [bo, anonymous()], () => {
+      expect publish(ann, anns, sender: "prototype").int_at("version") == 2
+      uploaded = upload(ann, anns)
+      expect delivery_of(ann, run_path(anns, uploaded)) == "sent"
+      uploaded
+    })
+
+    expect bo.delete(add_engineer(ann, anns, "ann")).status() == 404
+    for team in [anns, bos] {
+      run = run_path(team, secret)
+      worlds.also_get(["{team}/schemas/2", run, "{run}/report"])
+    }
+  })
 }
 
 // This sends thousands of generated requests, and fails if one breaks a rule in state.stet, causes
