@@ -9,7 +9,7 @@ import ./access
 import ./checking
 import ./paging { Page }
 import ./runs { Started }
-import ./state { BusLog, database, Name }
+import ./state { BusLog, database, Name, State }
 
 // That's about eight hours of a CAN bus at full load.
 const max_log_bytes = 4 << 30
@@ -21,7 +21,7 @@ pub fn add_routes(edit router: http.Router<Text>) {
   router.write("DELETE /teams/:team/logs/:log", delete)
 }
 
-data LogView is Json { id: Text, name: Text, bytes: Int, sha256: Text, uploaded_at: Moment }
+pub data LogView is Json { id: Text, name: Text, bytes: Int, sha256: Text, uploaded_at: Moment }
 
 fn view(id: Str, log: BusLog) -> LogView {
   BusLog { name, file, uploaded_at } = log
@@ -72,12 +72,19 @@ fn list(
   team: Str,
   wanted: paging.Wanted,
 ) -> Page<LogView> {
-  database.read(request, state => {
-    viewer = access.viewer_for(state, caller, team)
-    rows = state.logs.all().under(viewer.team()).reversed()
-    page = rows.page(wanted.from, wanted.limit, ((_, id), stored) => view(id, viewer.open(stored)))
-    Page { items: page.items, next: page.next }
-  })
+  database.read(request, state => list_in(state, caller, team, wanted))
+}
+
+pub fn list_in(
+  state: State,
+  caller: SignedIn<Text>,
+  team: Str,
+  wanted: paging.Wanted,
+) -> Page<LogView> {
+  viewer = access.viewer_for(state, caller, team)
+  rows = state.logs.all().under(viewer.team()).reversed()
+  page = rows.page(wanted.from, wanted.limit, ((_, id), stored) => view(id, viewer.open(stored)))
+  Page { items: page.items, next: page.next }
 }
 
 fn delete(caller: SignedIn<Text>, request: Request, team: Str, log: Str) -> Response {

@@ -17,6 +17,7 @@ import ./checking
 import ./logs
 import ./mailing
 import ./outbox { Outbox }
+import ./privacy
 import ./runs
 import ./state { database }
 import ./teams

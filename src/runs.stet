@@ -8,7 +8,7 @@ import ./access
 import ./checking
 import ./paging { Page }
 import ./report
-import ./state { database, Delivery, Run }
+import ./state { database, Delivery, Run, State }
 import ./tally { Summary }
 
 pub fn add_routes(edit router: http.Router<Text>) {
@@ -36,9 +36,9 @@ fn run_again(
   })
 }
 
-type Status = queued | done | failed
+pub type Status = queued | done | failed
 
-data RunView is Json {
+pub data RunView is Json {
   id: Text,
   schema: Int,
   requested_at: Moment,
@@ -76,24 +76,33 @@ fn list(
   log: Str,
   wanted: paging.Wanted,
 ) -> Page<RunView> {
-  database.read(request, state => {
-    viewer = access.viewer_for(state, caller, team)
-    if not state.logs.has((team, log)) { fail error.not_found() }
-    rows = state.runs.all().under((team, log)).reversed()
-    page = rows.page(wanted.from, wanted.limit, ((_, _, id), stored) => RunView {
-      ..view(id, viewer.open(stored)),
-      tally: none,
-    })
+  database.read(request, state => list_in(state, caller, team, log, wanted))
+}
 
-    Page { items: page.items, next: page.next }
+pub fn list_in(
+  state: State,
+  caller: SignedIn<Text>,
+  team: Str,
+  log: Str,
+  wanted: paging.Wanted,
+) -> Page<RunView> {
+  viewer = access.viewer_for(state, caller, team)
+  if not state.logs.has((team, log)) { fail error.not_found() }
+  rows = state.runs.all().under((team, log)).reversed()
+  page = rows.page(wanted.from, wanted.limit, ((_, _, id), stored) => RunView {
+    ..view(id, viewer.open(stored)),
+    tally: none,
   })
+
+  Page { items: page.items, next: page.next }
 }
 
 fn find(caller: SignedIn<Text>, request: Request, team: Str, log: Str, run: Str) -> Run {
-  database.read(
-    request,
-    state => access.viewer_for(state, caller, team).open(state.runs.get((team, log, run))),
-  )
+  database.read(request, state => find_in(state, caller, team, log, run))
+}
+
+pub fn find_in(state: State, caller: SignedIn<Text>, team: Str, log: Str, run: Str) -> Run {
+  access.viewer_for(state, caller, team).open(state.runs.get((team, log, run)))
 }
 
 fn show(caller: SignedIn<Text>, request: Request, team: Str, log: Str, run: Str) -> RunView {

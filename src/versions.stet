@@ -7,7 +7,7 @@ import server/private_rows { Private }
 import server/verbs { Verbs }
 import ./access
 import ./schema { Schema, Sender }
-import ./state { database }
+import ./state { database, State }
 
 const max_versions = 1000
 
@@ -21,8 +21,8 @@ pub fn add_routes(edit router: http.Router<Text>) {
   router.read("GET /teams/:team/schemas/:version", show)
 }
 
-data VersionView is Json { version: Int, senders: List<Sender> }
-data Versions is Json { versions: List<Int> }
+pub data VersionView is Json { version: Int, senders: List<Sender> }
+pub data Versions is Json { versions: List<Int> }
 
 fn publish(caller: SignedIn<Text>, request: Request, team: Str, schema: Schema) -> Response {
   database.write(request, caller, (state, tx) => {
@@ -38,15 +38,19 @@ fn publish(caller: SignedIn<Text>, request: Request, team: Str, schema: Schema) 
 }
 
 fn list(caller: SignedIn<Text>, request: Request, team: Str) -> Versions {
-  database.read(request, state => {
-    viewer = access.viewer_for(state, caller, team)
-    Versions { versions: state.schemas.all().under(viewer.team()).keys().map(key => key.1) }
-  })
+  database.read(request, state => list_in(state, caller, team))
+}
+
+pub fn list_in(state: State, caller: SignedIn<Text>, team: Str) -> Versions {
+  viewer = access.viewer_for(state, caller, team)
+  Versions { versions: state.schemas.all().under(viewer.team()).keys().map(key => key.1) }
 }
 
 fn show(caller: SignedIn<Text>, request: Request, team: Str, version: Int) -> VersionView {
-  database.read(request, state => {
-    schema = access.viewer_for(state, caller, team).open(state.schemas.get((team, version)))
-    VersionView { version, senders: schema.senders }
-  })
+  database.read(request, state => find_in(state, caller, team, version))
+}
+
+pub fn find_in(state: State, caller: SignedIn<Text>, team: Str, version: Int) -> VersionView {
+  schema = access.viewer_for(state, caller, team).open(state.schemas.get((team, version)))
+  VersionView { version, senders: schema.senders }
 }
