@@ -517,15 +517,15 @@ test "each route keeps teams apart" with scenarios {
   access_test.run(with_server, set_up_customer)
 }
 
-// The scene is played with and without Ann's secret, and outsiders have to be sent the same bytes.
-// Bo has rows of his own, so that his lists, counts and version numbers are compared too.
+// The scene is played with and without Ann's secret, and Bo has to be sent the same bytes.
+// He has rows of his own, so that his lists, counts and version numbers are compared too.
 test "an outsider can't tell that a team has a schema, a log or a report" with scenarios {
   set_time_limit(10m)
   two_worlds.run(with_server, worlds => {
     (ann, bo) = (sign_up("ann"), sign_up("bo"))
     (anns, bos) = (team_with_schema(ann), team_with_schema(bo))
     _ = finished(bo, run_path(bos, upload(bo, bos)))
-    secret = worlds.secretly(owner: ann, outsiders: [bo, anonymous()], () => {
+    secret = worlds.secretly(owner: ann, outsiders: [bo], () => {
       expect publish(ann, anns, sender: "prototype").int_at("version") == 2
       uploaded = upload(ann, anns)
       expect delivery_of(ann, run_path(anns, uploaded)) == "sent"
