@@ -27,6 +27,7 @@
 5. Every frame in my log appears exactly once in the report's tally.
 6. Once my upload is accepted, the log is kept and I get its report, even if the server crashes.
 7. Nobody outside my team sees or changes our logs, schemas or reports.
+8. A finished run's schema version, engineer, tally and report never change.
 
 ## Other rules
 - Frames are numbered from 1. Any line that isn't blank or a comment is a frame, even if it's unreadable. So is any line over 64 KiB, not counting its LF or CR LF.
@@ -39,7 +40,7 @@
 - A log only "conforms" if it has no faults and every sender in the schema is in it.
 - A report of up to 1 MiB is attached as text, and a larger one is compressed with gzip.
 - The mail goes to the engineer who started the run, unless they've left the team or the log has been deleted. After a crash it may come twice, with the same Message-ID.
-- A run that keeps failing is given up after 6 hours, or at once if there's no room for its report, and the engineer is mailed why. A mail is given up after 3 days.
+- A run that keeps failing is given up after 6 hours, or at once if there's no room for its report, and the engineer is mailed why. A mail is given up after 3 days. Both times count from the first failure, and a run waits out a disk that can't be written.
 - Four runs are checked at a time, and at most two of them are one team's.
 - A team's engineers all have the same rights, and the last one can't leave. They can add anyone who has signed up, without asking them, which also shows whether an address has an account.
 - An engineer can start 20 teams. A team can have 200 engineers, 1,000 schema versions and 10,000 runs.

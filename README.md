@@ -65,28 +65,63 @@ with the same `idempotency-key` header is only done once.
 
 ## What's proved
 
+**A log's faults and tally,** for any schema and any bytes, however they're cut into chunks.
+src/frame_rules.stet and src/fault_list.stet say exactly what those have to be.
+
+- Every line that isn't blank or a comment is one frame, with the time, sender and bytes that it spells,
+  or else an unreadable one. So is any line over 64 KiB.
 - The checksum is the sum of the bytes, modulo 256, inverted. A frame passes the check of its format
   exactly when it has its sender's length and that checksum.
+- A frame's counter is judged by its own sender's earlier frames alone, leaving out replays.
 - A counter that moves on by one from the sender's latest frame, as from 15 to 0, is no fault, and any
-  other move is one. Replays don't count as the latest frame.
-- A gap of k steps is k−1 dropped frames. The one exception is that a gap of 9 or more may be a replay,
-  if the frame's payload is the one that its counter last came with (see NOTES.md).
-- A frame with the same counter and payload as the one before is a replay, and never a drop.
-- Each frame that's given to the checker is counted exactly once in the total, and exactly once among
-  the senders and the frames from no sender.
-- Apart from background jobs, a team's schemas, logs and runs can only be opened for one of its
-  engineers. That takes sign-in and the team's list of engineers on trust.
+  other move is one.
+- Two payloads are identical exactly when their frames differ in nothing but counter and checksum.
+- A frame with the same counter and payload as its sender's one before is a replay, and never a drop.
+  So is a copy from up to 7 counts back, if the sender's data has moved on (NOTES.md has the exact rule).
+  No other frame is a replay.
+- Any other gap of k steps is k−1 dropped frames. That includes every gap of up to 8 steps, and every gap
+  of a sender whose data never changes.
+- Every frame in the log is counted exactly once in the total, in the column for its first fault or as
+  ok, and likewise for its sender. Each column's total is the sum of the senders', but for the frames
+  that are unreadable or from an unknown sender.
+- The report's text lists each fault once, in order, with its own frame and line number, and lists
+  nothing else. The result says "conforms" exactly when the tally has no faults and has every sender.
 
-## What's checked at run time, and what's only tested
+These proofs stop at the report's writer. Reading the stored log into it, laying out the tally as a
+table or in a mail, printing a checksum in hex, and compressing, storing and mailing the report are only
+tested.
 
-Every change is checked against these rules before it's saved: only a team's engineers change it or add
-to it, schemas and logs are never edited, and a run is kept for just as long as its log.
+**Stored data,** for every route and background job. Each change is also checked against these rules
+before it's saved.
 
-The rest is only tested. That includes splitting a log into frames, picking out a frame's payload,
-giving each sender its own counter, recognizing a replay of an older frame, which column a fault is
-counted in, and the report's text. It also includes that an accepted upload is kept and its report
-mailed through crashes and outages, that no route or mail shows one team's data to another, and that one
-team's backlog doesn't hold up another.
+- Only a team's engineers change it, add to it or delete its logs. A job can only advance a run.
+- Schemas and logs are never edited, and a run is kept for just as long as its log.
+- A run starts in the queue, for the engineer who asked and a published schema version. Those two and its
+  date never change.
+- Once a run has finished, its tally and report, or its failure, never change. What became of its mail is
+  recorded once. The jobs keep this rule by testing the run first, and stopping if it's at another stage.
+
+**Privacy.** These take sign-in on trust, and that each handler passes on its real caller.
+
+- A team's schemas, logs and runs can only be opened for one of its engineers, by a background job, or by
+  the rules above.
+- Anyone else who asks to see or list them gets the same 404 as for a team that doesn't exist.
+- The schema, run or report that's found for them in their own team doesn't depend on another team's
+  schemas, logs or runs.
+
+All of the proofs are about calls that return, and assume that the library's store works as documented.
+
+## What's only tested
+
+- That valid requests are accepted, and that an accepted upload is kept and its report mailed to the
+  right engineer, through crashes and outages.
+- That a run is given up after 6 hours and a mail after 3 days, and that a damaged log gets no report.
+- The limits on teams, engineers, schema versions, runs and disk space.
+- That a team's own lists, and the replies to its writes, show nothing of another team's rows. How long a
+  reply takes isn't checked.
+- That one team's backlog doesn't hold up another.
+
+No test uses a real relay with TLS or a login.
 
 slow/largest_log.py checks a log of 4 GiB, or 135 million frames. On four cores that took 22 s with the
 upload, or 64 s when every frame was a fault, in under 30 MB of memory.
