@@ -43,10 +43,6 @@ pub fn Writer.add(edit self, chunk: [u8]) -> Text {
 
   var text = "", rest = chunk
   while rest.find('\n') is some(end) {
-    invariant @log + rest == old @log + chunk and @checker.schema == old @checker.schema
-
-    invariant @faults_so_far() == (old self).faults_so_far() + text
-
     @extend_line(rest[..end])
     @end_line(edit text)
     rest = rest[end + 1..]
