@@ -87,14 +87,14 @@ src/frame_rules.stet and src/fault_list.stet say exactly what those have to be.
 - The report's text lists each fault once, in order, with its own frame and line number, and lists
   nothing else. The result says "conforms" exactly when the tally has no faults and has every sender.
 
-These proofs stop at the report's writer. Reading the stored log into it, laying out the tally as a
-table or in a mail, printing a checksum in hex, and compressing, storing and mailing the report are only
-tested.
+These proofs stop at the report's writer. Reading the stored log into it, laying out the tally and the
+result in the report or a mail, printing a checksum in hex, and compressing, storing and mailing the report
+are only tested.
 
 **Stored data,** for every route and background job. Each change is also checked against these rules
 before it's saved.
 
-- Only a team's engineers change it, add to it or delete its logs. A job can only advance a run.
+- Only a team's engineers change it, add to it or delete its logs. A job can only advance its runs.
 - Schemas and logs are never edited, and a run is kept for just as long as its log.
 - A run starts in the queue, for the engineer who asked and a published schema version. Those two and its
   date never change.
