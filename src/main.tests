@@ -8,7 +8,7 @@ import server/request_search
 import server/scenarios {
   DiskFault, Reply, TestClient, anonymous, as_user, becomes_true, checkpoint, consistently,
   count_files_containing, kill, last_as_reply, mail_relay_address, main_host, power_loss,
-  remove_file, set_disk_fault, set_peer, start, stored_rows, wait, write_file,
+  remove_file, served_routes, set_disk_fault, set_peer, start, stored_rows, wait, write_file,
 }
 import server/two_worlds
 import ./schema { Schema, Sender }
@@ -515,6 +515,24 @@ fn set_up_customer(name: Str) -> Customer {
 test "each route keeps teams apart" with scenarios {
   set_time_limit(5m)
   access_test.run(with_server, set_up_customer)
+}
+
+test "each route under /teams refuses a caller who isn't signed in" with scenarios {
+  with_server(() => {
+    ann = sign_up("ann")
+    team = team_with_schema(ann)
+    uploaded = upload(ann, team)
+    routes = served_routes().filter(((_, pattern)) => pattern.starts_with("/teams"))
+    expect routes.size >= 15
+    for (method, pattern) in routes {
+      path = pattern
+        .replace("/teams/:team", team)
+        .replace(":log", uploaded.text_at("log"))
+        .replace(":run", uploaded.text_at("run"))
+        .replace(":version", "1")
+      expect anonymous().call(method, path, "").status() == 401
+    }
+  })
 }
 
 // The scene is played with and without Ann's secret, and Bo has to be sent the same bytes.
