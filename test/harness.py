@@ -18,6 +18,7 @@ class Relay(socketserver.ThreadingTCPServer):
         super().__init__(("127.0.0.1", 0), RelaySession)
         self.mails = queue.Queue()
         self.max_bytes = 25_000_000
+        self.attachment_refusal = None  # the reply to any mail that has an attachment
         threading.Thread(target=self.serve_forever, daemon=True).start()
 
     def next_mail(self, seconds=120):
@@ -40,6 +41,8 @@ class RelaySession(socketserver.StreamRequestHandler):
                 data += line.removeprefix(b".")
             elif len(data) > self.server.max_bytes:
                 return b"552 5.3.4 message too big\r\n"
+            elif self.server.attachment_refusal and b"filename=" in data:
+                return f"{self.server.attachment_refusal}\r\n".encode()
             else:
                 self.server.mails.put(email.message_from_bytes(data, policy=email.policy.default))
                 return b"250 ok\r\n"
