@@ -382,6 +382,19 @@ test "a report waits out the relay's outage, and isn't mailed to someone who has
   })
 }
 
+// A relay that's over its sending limit may answer 554, just as one that bans attachments does.
+test "a report is still attached after the relay has refused all mail for a while" with scenarios {
+  with_server(() => {
+    ann = sign_up("ann")
+    team = team_with_schema(ann)
+    set_peer("smtp", :status(each(451, 554)))
+    run = run_path(team, upload(ann, team))
+    wait(1h)
+    set_peer("smtp", :ok)
+    expect delivery_of(ann, run) == "sent"
+  })
+}
+
 test "an engineer is told if there's no room for a log or for its report" with scenarios {
   with_server(() => {
     kill()
@@ -419,13 +432,14 @@ test "a mail is tried for 3 days, and then given up" with scenarios {
 
 type Damage = missing | cut_short | changed
 
-fn damage_sample_log(damage: Damage) {
+// A change replaces `part` with other bytes of the same length.
+fn damage_stored(contents: [u8], damage: Damage, part: [u8], changed_to: [u8]) {
   files = main_host().edit_disk(disk => disk.files.entry_list())
-  file = files.first_where(it => it.value.starts_with(sample_log)) else panic("it was uploaded")
+  file = files.first_where(it => it.value.starts_with(contents)) else panic("it was stored")
   match damage {
     :missing => remove_file(file.key)
     :cut_short => write_file(file.key, file.value[..36])
-    :changed => write_file(file.key, file.value.replace("0211ec", "0111ed"))
+    :changed => write_file(file.key, file.value.replace(part, changed_to))
   }
 }
 
@@ -436,7 +450,7 @@ test "a run of a damaged log is tried for 6 hours, and then its engineer is told
     team = team_with_schema(ann)
     uploaded = upload(ann, team)
     expect delivery_of(ann, run_path(team, uploaded)) == "sent"
-    damage_sample_log(damage)
+    damage_stored(sample_log, damage, part: "0211ec", changed_to: "0111ed")
     run = run_path(team, ann.post("{team}/logs/{uploaded.text_at("log")}/runs", `{"schema":1}`))
 
     since = checkpoint()
@@ -447,6 +461,27 @@ test "a run of a damaged log is tried for 6 hours, and then its engineer is told
     expect delivery_of(ann, run) == "sent_without_report"
     mails = since.outgoing_calls("MAIL ann@example.com")
     expect mails.size == 1 and mails[0].contains("because of an error on the server")
+  })
+}
+
+test "a mail isn't given up while its summary could still be sent" with scenarios {
+  damage = each(Damage.all)
+  with_server(() => {
+    ann = sign_up("ann")
+    team = team_with_schema(ann)
+    set_peer("smtp", :down)
+    run = run_path(team, upload(ann, team))
+    _ = finished(ann, run)
+    packed = ann.get("{run}/report").bytes()
+    damage_stored(packed, damage, part: packed[20..26], changed_to: "damage")
+
+    since = checkpoint()
+    set_peer("smtp", :ok)
+    wait(73h)
+    expect delivery_of(ann, run) == "sent_without_report"
+    mails = since.outgoing_calls("MAIL ann@example.com")
+    expect mails.size == 1 and mails[0].contains("Result: faults in 2 of 4 frames")
+    expect not mails[0].contains("filename")
   })
 }
 
