@@ -14,8 +14,9 @@
    report shows gaps beside the bad checksum.
 3. **What do a log and a schema look like?** SPEC.md doesn't say. README.md gives the formats chosen.
 4. **What if the full report can't be mailed?** Hours of faults can be larger than any mailbox takes.
-   If the report is over `MAX_ATTACHMENT_BYTES`, or the relay refuses it, the summary is mailed with
-   the path to download it from.
+   If the report is over `MAX_ATTACHMENT_BYTES`, or the relay refuses it for good, the summary is
+   mailed with the path to download it from. If anything else keeps the report from going, as when the
+   relay hangs up on it, the summary only comes after 3 days of trying.
 5. **Who may use the service?** Anyone who can reach it and confirm an address can sign up and start a
    team. There's no way to reset a password or to delete an account or a team.
 

@@ -44,14 +44,14 @@ fn save_delivery(edit state: State, edit _tx: Tx, id: RunId, delivery: Delivery)
 }
 
 fn try_mail(outbox: Outbox, job: jobs.Job<RunId>) -> Delivery {
-  deliver(outbox, job.value) catch e {
+  deliver(outbox, job.value, job.is_last_try) catch e {
     if not job.is_last_try { fail e }
     Log.line("gave up on mailing a report: {e}")
     :not_sent
   }
 }
 
-fn deliver(outbox: Outbox, id: RunId) -> Delivery {
+fn deliver(outbox: Outbox, id: RunId, is_last_try: Bool) -> Delivery {
   work = access.work_for(database.state(), id) else return :not_sent
   if not database.state().is_in_team(work.run.engineer, id.team) { return :not_sent }
   member = database.members().get(work.run.engineer) else panic("accounts are never removed")
@@ -71,10 +71,16 @@ fn deliver(outbox: Outbox, id: RunId) -> Delivery {
       verdict = report.verdict(findings.summary)
       text = "Result: {verdict}\n\n{report.sender_lines(findings.summary)}\n"
       message = outbox.compose(to, subject(work, verdict), text)
-      if send_with_report(outbox, id, copy message, file, findings) { return :sent }
+      was_sent = send_with_report(outbox, id, copy message, file, findings) catch e {
+        if not is_last_try { fail e }
+        Log.line("gave up on attaching a report: {e}")
+        false
+      }
+
+      if was_sent { return :sent }
 
       path = "/teams/{id.team}/logs/{id.log}/runs/{id.run}/report"
-      note = "The full report is too large to mail, or was refused. Download it from the service:\n{path}\n"
+      note = "The full report is too large or couldn't be mailed. Download it from the service:\n{path}\n"
       send_without_report(outbox, id, smtp.Mail { ..message, text: text + note })
     }
   }
@@ -102,7 +108,15 @@ fn send_with_report(
     if is_plain { attach_text(edit body, file) } else { attach_compressed(edit body, file) }
   })
 
-  was_accepted(mail.verdict(sent))
+  // A relay may word a ban on attachments as it does a sending limit, which `verdict` would retry.
+  // The summary tells them apart: if that's refused too, the next try has the report again.
+  if sent is :rejected(receipt) {
+    Log.line("the relay refused a report with {receipt.code}")
+    return false
+  }
+
+  jobs.require_sent(mail.verdict(sent))
+  true
 }
 
 fn attach_text(edit body: BodyWriter, file: attachments.File) {
@@ -133,20 +147,12 @@ fn attach_compressed(edit body: BodyWriter, file: attachments.File) {
 
 fn send_without_report(outbox: Outbox, id: RunId, take message: smtp.Mail) -> Delivery {
   message.message_id = outbox.message_id("{id.run}.summary")
-  if was_accepted(mail.try_send_smtp(outbox.relay, "", message)) {
-    :sent_without_report
-  } else {
-    :not_sent
-  }
-}
-
-// Returns false if the relay refused the mail for good, and fails if it's worth another try.
-fn was_accepted(verdict: error.Verdict<Text>) -> Bool {
+  verdict = mail.try_send_smtp(outbox.relay, "", message)
   if verdict is :give_up(reason, _) {
     Log.line("the relay refused a mail: {reason}")
-    return false
+    return :not_sent
   }
 
   jobs.require_sent(verdict)
-  true
+  :sent_without_report
 }

@@ -7,8 +7,9 @@ from harness import Service, layout
 with Service() as service:
     service.call("POST", service.team + "/schemas", {"senders": [layout("brake", 3)]})
 
-    # Relays word a size limit or a ban on attachments in many ways, and any 5xx is a refusal.
-    codes = [500, 501, 503, 521, 541, 550, 551, 552, 553, 554, 556, 571]
+    # Relays word a size limit or a ban on attachments in many ways. Any 5xx is a refusal, but for
+    # 503 (commands out of order) and 530 (sign in first), which are about the session.
+    codes = [500, 501, 521, 541, 550, 551, 552, 553, 554, 556, 571]
     details = ["", "5.0.0", "5.1.1", "5.2.2", "5.2.3", "5.3.4", "5.5.0", "5.6.0", "5.7.0", "5.7.1"]
     for code, detail in itertools.product(codes, details):
         service.relay.attachment_refusal = f"{code} {detail} no attachments"
