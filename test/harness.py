@@ -19,6 +19,7 @@ class Relay(socketserver.ThreadingTCPServer):
         self.mails = queue.Queue()
         self.max_bytes = 25_000_000
         self.attachment_refusal = None  # the reply to any mail that has an attachment
+        self.before = lambda step: None  # A session waits for this at each of its steps.
         threading.Thread(target=self.serve_forever, daemon=True).start()
 
     def next_mail(self, seconds=120):
@@ -27,6 +28,7 @@ class Relay(socketserver.ThreadingTCPServer):
 
 class RelaySession(socketserver.StreamRequestHandler):
     def handle(self):
+        self.server.before("greeting")
         self.wfile.write(b"220 ready\r\n")
         for command in self.rfile:
             if command.startswith(b"QUIT"):
@@ -56,10 +58,7 @@ class Service:
         self.relay, self.headers = Relay(), {}
         self.start()
         try:
-            self.call("POST", "/codes", {"email": "ann@example.com"})
-            code = self.relay.next_mail().get_content().split()[-1]
-            login = {"email": "ann@example.com", "code": code, "password": "a long password"}
-            self.headers["Authorization"] = "Bearer " + self.call("POST", "/join", login)["token"]
+            self.headers = self.sign_up("ann@example.com")
             self.team = "/teams/" + self.call("POST", "/teams", {"name": "Chassis"})["id"]
         except BaseException:
             self.kill()
@@ -77,6 +76,13 @@ class Service:
             os.environ["PROGRAM"], env=os.environ | settings, stdout=subprocess.PIPE
         )
         assert self.server.stdout.readline(), "the server didn't start"
+
+    def sign_up(self, address):
+        """Returns the headers that sign their requests in."""
+        self.call("POST", "/codes", {"email": address})
+        code = self.relay.next_mail().get_content().split()[-1]
+        login = {"email": address, "code": code, "password": "a long password"}
+        return {"Authorization": "Bearer " + self.call("POST", "/join", login)["token"]}
 
     def kill(self):
         self.server.kill()
@@ -98,10 +104,10 @@ class Service:
         body = None if value is None else json.dumps(value, indent=4)
         return json.loads(self.request(method, path, body, {"Content-Type": "application/json"}) or "{}")
 
-    def upload(self, chunks, schema=1):
+    def upload(self, chunks, schema=1, headers={}):
         """Returns the run's path."""
         path = f"{self.team}/logs?name=rig.log&schema={schema}"
-        started = json.loads(self.request("POST", path, chunks))
+        started = json.loads(self.request("POST", path, chunks, headers))
         return f"{self.team}/logs/{started['log']}/runs/{started['run']}"
 
     def mailed(self, run, seconds=120):
