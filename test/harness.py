@@ -19,7 +19,7 @@ class Relay(socketserver.ThreadingTCPServer):
         self.mails = queue.Queue()
         self.max_bytes = 25_000_000
         self.attachment_refusal = None  # the reply to any mail that has an attachment
-        self.before = lambda step: None  # A session waits for this at each of its steps.
+        self.hesitate = lambda: None  # This runs before each reply but the one that takes a mail.
         threading.Thread(target=self.serve_forever, daemon=True).start()
 
     def next_mail(self, seconds=120):
@@ -28,27 +28,30 @@ class Relay(socketserver.ThreadingTCPServer):
 
 class RelaySession(socketserver.StreamRequestHandler):
     def handle(self):
-        self.server.before("greeting")
-        self.wfile.write(b"220 ready\r\n")
+        self.hesitate = self.server.hesitate
+        self.reply("220 ready")
         for command in self.rfile:
             if command.startswith(b"QUIT"):
                 return
-            self.wfile.write(self.receive() if command.startswith(b"DATA") else b"250 ok\r\n")
+            self.receive() if command.startswith(b"DATA") else self.reply("250 ok")
+
+    def reply(self, text):
+        self.hesitate()
+        self.wfile.write(f"{text}\r\n".encode())
 
     def receive(self):
-        self.wfile.write(b"354 go on\r\n")
+        self.reply("354 go on")
         data = bytearray()
         for line in self.rfile:
             if line != b".\r\n":
                 data += line.removeprefix(b".")
             elif len(data) > self.server.max_bytes:
-                return b"552 5.3.4 message too big\r\n"
+                return self.reply("552 5.3.4 message too big")
             elif self.server.attachment_refusal and b"filename=" in data:
-                return f"{self.server.attachment_refusal}\r\n".encode()
+                return self.reply(self.server.attachment_refusal)
             else:
                 self.server.mails.put(email.message_from_bytes(data, policy=email.policy.default))
-                return b"250 ok\r\n"
-        return b""
+                return self.wfile.write(b"250 ok\r\n")
 
 
 class Service:
