@@ -40,7 +40,7 @@
 - Dropped frames aren't in the log, so they're counted beside the tally's frames. The frame that shows the gap is tallied as "after a gap".
 - A log only "conforms" if it has no faults and every sender in the schema is in it.
 - A report of up to 1 MiB is attached as text, and a larger one is compressed with gzip.
-- The mail goes to the engineer who started the run, unless they've left the team or the log has been deleted. After a crash it may come twice, with the same Message-ID.
+- The mail goes to the engineer who started the run, unless they leave the team or the log is deleted before the mail has been handed to the relay. After a crash it may come twice, with the same Message-ID.
 - A run that keeps failing is given up after 6 hours, or at once if there's no room for its report, and the engineer is mailed why. A mail is given up after 3 days. Both times count from the first failure, and a run waits out a disk that can't be written.
 - Four runs are checked at a time, and at most two of them are one team's.
 - A team's engineers all have the same rights, and the last one can't leave. They can add anyone who has signed up, without asking them, which also shows whether an address has an account.

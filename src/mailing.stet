@@ -45,15 +45,22 @@ fn save_delivery(edit state: State, edit _tx: Tx, id: RunId, delivery: Delivery)
 
 fn try_mail(outbox: Outbox, job: jobs.Job<RunId>) -> Delivery {
   deliver(outbox, job.value, job.is_last_try) catch e {
+    if not is_wanted(job.value) { return :not_sent }
     if not job.is_last_try { fail e }
     Log.line("gave up on mailing a report: {e}")
     :not_sent
   }
 }
 
+// A relay can take minutes over a mail, so each send asks this again just before it completes one.
+fn is_wanted(id: RunId) -> Bool {
+  state = database.state()
+  access.work_for(state, id) is some(work) and state.is_in_team(work.run.engineer, id.team)
+}
+
 fn deliver(outbox: Outbox, id: RunId, is_last_try: Bool) -> Delivery {
   work = access.work_for(database.state(), id) else return :not_sent
-  if not database.state().is_in_team(work.run.engineer, id.team) { return :not_sent }
+  if not is_wanted(id) { return :not_sent }
   member = database.members().get(work.run.engineer) else panic("accounts are never removed")
   to = smtp.Address.parse_international(member.name) else panic("a code was mailed to this address")
 
@@ -106,6 +113,7 @@ fn send_with_report(
   is_plain = findings.text_bytes <= min(max_plain_bytes, outbox.max_attachment_bytes)
   sent = mail.send_with(outbox.relay, message, mail.Options {}, body => {
     if is_plain { attach_text(edit body, file) } else { attach_compressed(edit body, file) }
+    if not is_wanted(id) { fail error.other("the mail is no longer wanted") }
   })
 
   // A relay may word a ban on attachments as it does a sending limit, which `verdict` would retry.
@@ -147,7 +155,7 @@ fn attach_compressed(edit body: BodyWriter, file: attachments.File) {
 
 fn send_without_report(outbox: Outbox, id: RunId, take message: smtp.Mail) -> Delivery {
   message.message_id = outbox.message_id("{id.run}.summary")
-  verdict = mail.try_send_smtp(outbox.relay, "", message)
+  verdict = mail.try_send_smtp_if(outbox.relay, "", message, () => is_wanted(id))
   if verdict is :give_up(reason, _) {
     Log.line("the relay refused a mail: {reason}")
     return :not_sent
