@@ -2,13 +2,22 @@
 
 ## Open questions
 1. **What counts as a "repeated" counter value?** A sender whose data doesn't change repeats every
-   frame each 16 frames, so it can't mean any earlier value. Here a copy of the sender's latest frame
-   is always a replay. So is a copy of the last frame that had a counter 1 to 7 behind it, if the
-   sender's data has moved on: the latest payload isn't the copy's, and isn't the one that the latest
-   counter came with the time before. Any other older copy looks exactly like a gap from a sender whose
-   data is steady or repeats with each lap of the counter, and is reported as one. The other way round,
-   a sender of that second kind can have a gap of 9 or more steps reported as a replay, until its latest
-   counter has come twice. The frame after a replay is judged as if the replay hadn't come.
+   frame each 16 frames, so it can't mean any earlier value. And a copy from n counts back has the same
+   counter as a gap of 16−n steps, so rules 3 and 4 below can't both hold for it. Here a copy of the
+   sender's latest frame is always a replay. So is a copy of the last frame that had a counter 1 to 7
+   behind it, if the sender's data has moved on: the latest payload isn't the copy's, and isn't the one
+   that the latest counter came with the time before. Any other copy is judged by its counter alone, and
+   the frame after a replay is judged as if the replay hadn't come. That's wrong in these cases:
+   - A copy from 8 to 14 back, or a nearer one if the data hasn't moved on, is reported as drops. So a
+     replay of the last 12 frames is "4 frames dropped".
+   - A replay of the last 16 or 32 frames looks like data that goes round with the counter. It's no
+     fault, and the log can "conform".
+   - A gap of 9 or more steps is reported as replays if the data changed just before it and then changed
+     back, or if it goes round with the counter and the latest counter hasn't come twice. If such a
+     "replay" has the counter 15, the 0 after it can be reported as a fault, against rule 2.
+
+   Taking more copies for replays would call some single drops replays. The alternative is for a schema
+   to give each sender's period, or to say that its data is new in every frame.
 2. **Is the counter of a damaged frame to be believed?** SPEC.md checks each frame's counter, so it
    is, even if the frame's length or checksum is wrong. If the damage hit the counter itself, the
    report shows gaps beside the bad checksum.

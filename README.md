@@ -73,14 +73,15 @@ src/frame_rules.stet and src/fault_list.stet say exactly what those have to be.
 - The checksum is the sum of the bytes, modulo 256, inverted. A frame passes the check of its format
   exactly when it has its sender's length and that checksum.
 - A frame's counter is judged by its own sender's earlier frames alone, leaving out replays.
-- A counter that moves on by one from the sender's latest frame, as from 15 to 0, is no fault, and any
-  other move is one.
+- A counter that moves on by one from the latest of those, as from 15 to 0, is no fault, and any other
+  move is one.
 - Two payloads are identical exactly when their frames differ in nothing but counter and checksum.
 - A frame with the same counter and payload as its sender's one before is a replay, and never a drop.
   So is a copy from up to 7 counts back, if the sender's data has moved on (NOTES.md has the exact rule).
-  No other frame is a replay.
+  No other frame is a replay. So an older copy can be reported as drops, and a replay of a whole lap of
+  16 frames isn't reported at all.
 - Any other gap of k steps is k−1 dropped frames. That includes every gap of up to 8 steps, and every gap
-  of a sender whose data never changes.
+  of a sender whose data never changes. A longer gap of another sender can be taken for a replay.
 - Every frame in the log is counted exactly once in the total, in the column for its first fault or as
   ok, and likewise for its sender. Each column's total is the sum of the senders', but for the frames
   that are unreadable or from an unknown sender.

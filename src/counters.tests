@@ -64,3 +64,22 @@ test "an older copy is a gap if the latest payload is the same, or is the one fr
 test "a cycling sender's long gap is a replay until its latest counter has come twice" {
   expect faults(sent(0, 8, period: 16) + sent(18, 19, period: 16)) == [(8, :replay)]
 }
+
+test "a copy of a whole lap is no fault, though the sender's data had never come round before" {
+  expect faults(sent(0, 50, 251) + sent(34, 100, 251)).is_empty()
+}
+
+// From `from` up to `to`, with the same byte of data in each.
+fn holding(byte: Int, from: Int, to: Int) -> List<(Int, Int)> {
+  List.filled_by(to - from, i => ((from + i) % 16, byte))
+}
+
+test "a long gap shows as replays if the data changed just before it, and then changed back" {
+  expect faults(holding(0, 0, 40) + holding(1, 40, 41) + holding(0, 54, 70))
+    == [(41, :replay), (42, :replay), (43, :stuck)]
+}
+
+test "a 0 after a 15 that was taken for a replay is judged by the frame before that" {
+  expect faults(holding(0, 0, 34) + [(2, 1), (15, 0), (0, 1)])
+    == [(35, :replay), (36, :gap(from: 2, dropped: 13))]
+}
