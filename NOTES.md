@@ -28,6 +28,13 @@
    relay hangs up on it, the summary only comes after 3 days of trying.
 5. **Who may use the service?** Anyone who can reach it and confirm an address can sign up and start a
    team. There's no way to reset a password or to delete an account or a team.
+6. **How much of the server may one account take?** The limits are for each team, and an account can
+   start 20. The alternatives are to limit who may sign up, or to count the limits by account.
+   - Runs are kept in memory. With 256 senders a team's 10,000 take 450 MB, and a minute to make. Once
+     memory is full, every team's uploads get 507. Deleting a log with nearly 10,000 runs holds up other
+     writes for about a second, and while memory is full it can get 507 too, until `STET_MEMORY` is raised.
+   - Two teams can take all four workers, and a third then waits for a run to end. The workers share one
+     core, so beside one team's logs of nothing but faults, another's check took 12 times as long.
 
 ## Rules that must always hold
 1. A frame's checksum is its other bytes added up one by one, modulo 256, and inverted.
@@ -50,7 +57,7 @@
 - A log only "conforms" if it has no faults and every sender in the schema is in it.
 - A report of up to 1 MiB is attached as text, and a larger one is compressed with gzip.
 - The mail goes to the engineer who started the run, unless they leave the team or the log is deleted before the mail has been handed to the relay. After a crash it may come twice, with the same Message-ID.
-- A run that keeps failing is given up after 6 hours, or at once if there's no room for its report, and the engineer is mailed why. A mail is given up after 3 days. Both times count from the first failure, and a run waits out a disk that can't be written.
+- A run that keeps failing is given up after 6 hours, or at once if the team's quota has no room for its report, and the engineer is mailed why. A mail is given up after 3 days. Both times count from the first failure, and a run waits out a disk that can't be written.
 - Four runs are checked at a time, and at most two of them are one team's.
 - A team's engineers all have the same rights, and the last one can't leave. They can add anyone who has signed up, without asking them, which also shows whether an address has an account.
 - An engineer can start 20 teams. A team can have 200 engineers, 1,000 schema versions and 10,000 runs.

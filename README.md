@@ -88,9 +88,9 @@ src/frame_rules.stet and src/fault_list.stet say exactly what those have to be.
 - The report's text lists each fault once, in order, with its own frame and line number, and lists
   nothing else. The result says "conforms" exactly when the tally has no faults and has every sender.
 
-These proofs stop at the report's writer. Reading the stored log into it, laying out the tally and the
-result in the report or a mail, printing a checksum in hex, and compressing, storing and mailing the report
-are only tested.
+These proofs stop at the report's writer. Giving it the run's own log and schema version, laying out the
+tally and the result in the report or a mail, printing a checksum in hex, and compressing, storing and
+mailing the report are only tested.
 
 **Stored data,** for every route and background job. Each change is also checked against these rules
 before it's saved.
@@ -116,11 +116,13 @@ All of the proofs are about calls that return, and assume that the library's sto
 
 - That valid requests are accepted, and that an accepted upload is kept and its report mailed to the
   right engineer, through crashes and outages.
+- That the summary still comes if the report can't be mailed, and that no mail goes to an engineer who has
+  left the team, or about a log that has been deleted.
 - That a run is given up after 6 hours and a mail after 3 days, and that a damaged log gets no report.
 - The limits on teams, engineers, schema versions, runs and disk space.
 - That a team's own lists, and the replies to its writes, show nothing of another team's rows. How long a
   reply takes isn't checked.
-- That one team's backlog doesn't hold up another.
+- That another team's run doesn't wait for one team's backlog. It can be slowed by it.
 
 No test uses a real relay with TLS or a login.
 
