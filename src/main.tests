@@ -154,6 +154,52 @@ test "schemas that are published together each get a version of their own" with 
   })
 }
 
+// `timing` is the JSON of any more fields, each after a comma.
+fn brake_with(timing: Str) -> Text {
+  `{"name":"brake","length":3,"checksum_byte":2,"counter_byte":0,"counter_nibble":"low"`
+    + timing
+    + "}"
+}
+
+fn publish_json(by: TestClient, team: Str, senders: [Text]) -> Reply {
+  by.post("{team}/schemas", `{"senders":[` + senders.join(",") + "]}")
+}
+
+test "a sender may have a period, and with it a tolerance" with scenarios {
+  with_server(() => {
+    ann = sign_up("ann")
+    team = start_team(ann)
+    refused: List<Text> = [
+      `,"period_ms":0`,
+      `,"period_ms":2.5`,
+      `,"period_ms":60001`,
+      `,"period_ms":"10"`,
+      `,"period_ms":null`,
+      `,"period_ms":10,"tolerance_percent":101`,
+      `,"period_ms":10,"tolerance_percent":-1`,
+      `,"period_ms":10,"tolerance_percent":2.5`,
+      `,"period_ms":10,"tolerance_percent":null`,
+      `,"tolerance_percent":10`,
+    ]
+    for timing in refused {
+      expect publish_json(ann, team, [brake_with(timing)]).status() == 400
+    }
+
+    expect ann.get("{team}/schemas").json_at("versions") == "[]"
+
+    accepted: List<Text> = [
+      `,"period_ms":60000,"tolerance_percent":0`,
+      `,"period_ms":1,"tolerance_percent":100`,
+      `,"period_ms":10`,
+      "",
+    ]
+    for timing in accepted {
+      version = publish_json(ann, team, [brake_with(timing)]).int_at("version")
+      expect ann.get("{team}/schemas/{version}").json_at("senders.0") == brake_with(timing)
+    }
+  })
+}
+
 test "a team has up to 1,000 schema versions, however many are published at once" with scenarios {
   set_time_limit(2m)
   with_server(() => {
@@ -536,7 +582,8 @@ test "whatever fails, an upload is kept once and its whole report is mailed" wit
 fn set_up_customer(name: Str) -> Customer {
   (owner, colleague, leaver) = (sign_up(name), sign_up("{name}.stays"), sign_up("{name}.leaves"))
   team = start_team(owner)
-  expect publish(owner, team, sender: name).status() == 201
+  timed = brake_with(`,"period_ms":10,"tolerance_percent":5`).replace("brake", name)
+  expect publish_json(owner, team, [timed]).status() == 201
   _ = finished(owner, run_path(team, upload(owner, team)))
 
   // The test has the owner repeat the first request to each route, so those mustn't be about the

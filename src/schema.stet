@@ -24,6 +24,8 @@ pub type FrameLength = Int where 2 <= it <= max_frame_bytes
 pub type BytePosition = Int where 0 <= it < max_frame_bytes
 pub type Nibble = low | high
 pub type Counter = Int where 0 <= it <= 15
+pub type PeriodMs = Int where 1 <= it <= 60_000
+pub type Percent = Int where 0 <= it <= 100
 
 pub data Sender {
   name: SenderName,
@@ -31,9 +33,14 @@ pub data Sender {
   checksum_byte: BytePosition,
   counter_byte: BytePosition,
   counter_nibble: Nibble = :low,
+  period_ms: PeriodMs? = none,
+  tolerance_percent: Percent? = none,
 }
   where checksum_byte < length and counter_byte < length and checksum_byte != counter_byte,
-    "must have its checksum and its counter in different bytes of the frame"
+    "must have its checksum and its counter in different bytes of the frame",
+    tolerance_percent is none or period_ms is not none, "must have a period to have a tolerance"
+
+pub Sender is Json { null_is_none = false }
 
 pub type Senders = List<Sender>
   where 1 <= it.size <= max_senders and has_distinct_names(it),
