@@ -11,7 +11,8 @@ pub spec fn for_lines(schema: Schema, lines: [List<u8>]) -> [u8] {
   before = lines[..lines.size - 1]
   if not log_lines.counts_as_frame(last) { return for_lines(schema, before) }
 
-  (earlier, frame) = (log_lines.frames_on(before), log_lines.frame_on(last))
+  earlier = log_lines.frames_on(before, schema.is_timed())
+  frame = log_lines.frame_on(last, schema.is_timed())
   faults = frame_rules.faults_of(schema, earlier, frame)
   for_lines(schema, before) + entries(earlier.size + 1, lines.size, frame, faults)
 }
@@ -53,7 +54,7 @@ spec fn amount(count: Int, noun: [u8]) -> [u8] {
 
 // The list and the tally agree on whether the log has any faults.
 pub proof fn is_empty_when_all_are_ok(schema: Schema, lines: [List<u8>]) {
-  spec frames = log_lines.frames_on(lines)
+  spec frames = log_lines.frames_on(lines, schema.is_timed())
   spec ok = frame_rules.count(schema, frames, :ok, only: none)
   claim ok <= frames.size and (for_lines(schema, lines).size == 0) == (ok == frames.size)
 }

@@ -4,8 +4,11 @@
 import codec
 import ./schema
 
-// The time isn't checked. It's only repeated in the report, so it's kept as it was written.
-pub data Frame { time: Str, sender: Str, bytes: List<u8> }
+pub type Micros = Int where 0 <= it < 1_000_000_000_000_000_000
+
+// The report repeats `time` as it was written. It's only read into `micros` if the log is timed,
+// which it is under a schema with any period.
+pub data Frame { time: Str, sender: Str, bytes: List<u8>, micros: Micros = 0 }
 
 const byte_order_mark = "\u{feff}"
 const max_line_bytes = 65_536
@@ -42,10 +45,13 @@ pub fn Line.is_frame(self) -> Bool {
 }
 
 // Returns none if the frame can't be read.
-pub fn Line.frame(self) -> Frame? {
-  claim result == frame_on(@whole)
+pub fn Line.frame(self, is_timed: Bool) -> Frame? {
+  claim result == frame_on(@whole, is_timed)
 
-  if @is_too_long() { none } else { parse(@start) }
+  if @is_too_long() { return none }
+  var frame = try parse(@start)
+  if is_timed { frame.micros = try to_micros(frame.time) }
+  frame
 }
 
 fn Line.is_too_long(self) -> Bool {
@@ -85,21 +91,37 @@ fn is_time(word: [u8]) -> Bool {
 
 fn is_digits(word: [u8]) -> Bool { not word.is_empty() and word.all(c => c.is_digit()) }
 
+// Drops the digits after the sixth place. Returns none for 10^12 seconds or more.
+fn to_micros(time: [u8]) -> Micros? {
+  claim if spells_time(time) { result == micros_spelled(time) }
+
+  (seconds, fraction) = time.cut('.')
+  var micros = try seconds.parse_digits_max(10, 999_999_999_999)
+  for place in 0..6 {
+    digit = fraction?.get(place) else '0'
+    micros = micros * 10 + try digit.to_digit(10)
+  }
+
+  micros
+}
+
 // The frames on these lines, in order.
-pub spec fn frames_on(lines: [List<u8>]) -> [Frame?] {
+pub spec fn frames_on(lines: [List<u8>], is_timed: Bool) -> [Frame?] {
   claim result.size == lines.count(line => counts_as_frame(line))
 
   last = lines.last() else return []
-  before = frames_on(lines[..lines.size - 1])
-  if counts_as_frame(last) { before + [frame_on(last)] } else { before }
+  before = frames_on(lines[..lines.size - 1], is_timed)
+  if counts_as_frame(last) { before + [frame_on(last, is_timed)] } else { before }
 }
 
 pub spec fn counts_as_frame(line: [u8]) -> Bool {
   is_over_64_kib(line) or not is_blank_or_comment(line)
 }
 
-pub spec fn frame_on(line: [u8]) -> Frame? {
-  if is_over_64_kib(line) { none } else { frame_spelled(line) }
+pub spec fn frame_on(line: [u8], is_timed: Bool) -> Frame? {
+  if is_over_64_kib(line) { return none }
+  frame = try frame_spelled(line)
+  if is_timed { Frame { ..frame, micros: try micros_spelled(frame.time) } } else { frame }
 }
 
 spec fn is_over_64_kib(line: [u8]) -> Bool {
@@ -132,4 +154,12 @@ spec fn spells_time(word: [u8]) -> Bool {
   1 <= word.size <= 32 and every at, c in word {
     c is '0'..='9' or c == '.' and 0 < at < word.size - 1 and not word[..at].has('.')
   }
+}
+
+spec fn micros_spelled(time: [u8]) -> Micros? {
+  (whole, fraction) = time.cut('.')
+  six_places = ((fraction else "") + "000000")[..6]
+  seconds = value_of_digits(whole, 10)
+  if seconds >= 1_000_000_000_000 { return none }
+  Micros.of(seconds * 1_000_000 + value_of_digits(six_places, 10))
 }

@@ -25,3 +25,16 @@ test "any other line is a frame that can't be read" {
   )
   expect is_frame(line) and parse(line) is none
 }
+
+test to_micros {
+  "0"                                => some(0)
+  "12.5"                             => some(12_500_000)
+  "0.000001"                         => some(1)
+  "0.0000009"                        => some(0)
+  "1700000000.0110009"               => some(1_700_000_000_011_000)
+  "0.999999999999999999999999999999" => some(999_999)
+  "00000000000000000000000000000007" => some(7_000_000)
+  "999999999999.9999999"             => some(999_999_999_999_999_999)
+  "1000000000000"                    => none
+  "99999999999999999999999999999999" => none
+}

@@ -12,13 +12,15 @@ pub unique type Writer {
   pub readonly log: ProofOnly<List<u8>> = proof_only([]),
   pub readonly ended_lines: ProofOnly<List<List<u8>>> = proof_only([]),
   pub readonly checker: Checker,
+  pub readonly is_timed: Bool,
   line_number: Int = 1,
   line: Line,
 }
   // However the log was cut into chunks, the checker has had each of its frames once, in order.
   claim @log.parts('\n') == @ended_lines + [@line.whole]
-  claim @checker.checked == log_lines.frames_on(@ended_lines)
+  claim @checker.checked == log_lines.frames_on(@ended_lines, @is_timed)
   claim @line_number == @ended_lines.size + 1
+  claim @is_timed == @checker.schema.is_timed()
 
 // What the report has to list for the lines that have ended.
 pub spec fn Writer.faults_so_far(self) -> [u8] {
@@ -29,7 +31,7 @@ pub fn Writer.new(schema: Schema) -> Writer {
   claim result.faults_so_far().size == 0
   claim result.log.size == 0 and result.checker.schema == schema
 
-  Writer { checker: Checker(schema), line: Line() }
+  Writer { checker: Checker(schema), is_timed: schema.has_periods(), line: Line() }
 }
 
 pub fn heading(log_name: Str, schema_version: Int) -> Text {
@@ -68,7 +70,11 @@ pub fn Writer.finish(edit self) -> Text {
 }
 
 pub fn Writer.summary(self) -> Summary {
-  claim frame_rules.is_tally_of(result, @checker.schema, log_lines.frames_on(@ended_lines))
+  claim frame_rules.is_tally_of(
+    result,
+    @checker.schema,
+    log_lines.frames_on(@ended_lines, @is_timed),
+  )
   claim result.total.counted() == @ended_lines.count(line => log_lines.counts_as_frame(line))
   claim result.adds_up()
 
@@ -100,7 +106,7 @@ fn Writer.end_line(edit self, edit text: Text) {
 
   proof parts_join(@log, '\n', [])
   if @line.is_frame() {
-    check_frame(edit @checker, @line_number, @line.frame(), edit text)
+    check_frame(edit @checker, @line_number, @line.frame(@is_timed), edit text)
   }
 
   @log = proof_only(@log + ['\n'])

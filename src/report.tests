@@ -138,3 +138,24 @@ test "whatever a log holds, each frame is tallied once" (pieces: List<Piece>, si
   lines = log.split('\n').list().map(line => line.trim())
   expect writer.summary().total.frames() == lines.count(line => line.size > 0 and line[0] != '#')
 }
+
+const brake = Sender { name: "brake", length: 3, checksum_byte: 2, counter_byte: 0, period_ms: 10 }
+const horn = Sender { ..brake, name: "horn", period_ms: none }
+
+fn written(senders: [Sender], log: Str) -> (Text, Summary) {
+  var writer = Writer(Schema { senders })
+  text = writer.add(log) + writer.finish()
+  (text, writer.summary())
+}
+
+fn listed(senders: [Sender], log: Str) -> List<Text> {
+  written(senders, log).0.lines().filter(line => line.starts_with("frame ")).map(line => "{line}")
+}
+
+test "under a schema with any period, a time of 10^12 seconds is unreadable, whoever sent it" {
+  log = "1000000000000 {each("brake", "horn")} 0000ff"
+  expect listed([brake, horn], log) == ["frame 1, line 1: unreadable"]
+  expect listed([brake, horn], log.replace("1000000000000", "999999999999.9999999")) == []
+  expect listed([Sender { ..brake, period_ms: none }, horn], log) == []
+  expect listed([brake], "1000000000000 stranger 00") == ["frame 1, line 1: unreadable"]
+}

@@ -49,6 +49,16 @@ pub type Senders = List<Sender>
 pub data Schema { senders: Senders }
 pub Schema is Json
 
+pub fn Schema.has_periods(self) -> Bool {
+  claim result == @is_timed()
+
+  @senders.any(sender => sender.period_ms is not none)
+}
+
+pub spec fn Schema.is_timed(self) -> Bool {
+  any sender in @senders { sender.period_ms is not none }
+}
+
 fn has_distinct_names(senders: [Sender]) -> Bool {
   senders.all(sender => senders.count(other => other.name == sender.name) == 1)
 }
