@@ -4,8 +4,10 @@ import ./frame_rules
 import ./log_lines { Frame }
 import ./schema { Schema, Sender }
 import ./tally { Column, Faults, FormatFault, SenderTally, Summary, Tally }
+import ./timing { pace_of }
 
 type Controller { layout: Sender, history: History, tally: Tally = Tally {} }
+  claim @history.pace == pace_of(@layout)
 
 pub type Checker {
   pub readonly schema: ProofOnly<Schema>,
@@ -47,7 +49,8 @@ pub fn Checker.new(schema: Schema) -> Checker {
 
   var positions = Map<Text, Size>()
   for at, sender in schema.senders { positions[sender.name] = at }
-  controllers = schema.senders.map(layout => Controller { layout, history: History() })
+  controllers =
+    schema.senders.map(layout => Controller { layout, history: History(pace_of(layout)) })
   Checker { schema: proof_only(schema), controllers, positions }
 }
 
@@ -61,7 +64,7 @@ pub fn Checker.check(edit self, frame: Frame?) -> Faults {
     none => Faults { format: :unreadable }
     some(found) => match @positions.get(found.sender) {
       none => Faults { format: :unknown_sender }
-      some(at) => @controllers[at].check(found.bytes)
+      some(at) => @controllers[at].check(found)
     }
   }
 
@@ -84,19 +87,19 @@ pub fn Checker.summary(self) -> Summary {
   Summary { total: @total, senders }
 }
 
-fn Controller.check(edit self, bytes: [u8]) -> Faults {
+fn Controller.check(edit self, frame: Frame) -> Faults {
   claim @tally.counted() == (old @tally).counted() + 1
   claim every column: Column {
     @tally.in_column(column) == (old @tally).in_column(column) + result.amount_in(column)
   }
 
-  claim result.format == format_fault(@layout, bytes)
-  claim result == frame_rules.faults_by(@layout, old @history.earlier, bytes)
-  claim @history.earlier == frame_rules.with_frame(@layout, old @history.earlier, bytes)
+  claim result.format == format_fault(@layout, frame.bytes)
+  claim result == frame_rules.faults_by(@layout, old @history.earlier, frame)
+  claim @history.earlier == frame_rules.with_frame(@layout, old @history.earlier, frame)
 
-  var faults = Faults { format: format_fault(@layout, bytes) }
-  if @layout.counter_in(bytes) is some(counter) {
-    faults.counter = @history.follow(counter, @layout.payload_of(bytes))
+  var faults = Faults { format: format_fault(@layout, frame.bytes) }
+  if @layout.counter_in(frame.bytes) is some(counter) {
+    faults.counter = @history.follow(counter, @layout.payload_of(frame.bytes), frame.micros)
   }
 
   @tally.add(faults)

@@ -1,22 +1,23 @@
 // Says what a log's faults and tally have to be, given its frames. None of this runs. The checker
 // is proved to agree with it, so keep it apart from the checker's code.
-import ./counters { Sent }
+import ./counters { CounterFault, Sent }
 import ./log_lines { Frame }
 import ./schema { Schema, Sender }
 import ./tally { Column, Faults, FormatFault, Summary }
+import ./timing { pace_of }
 
 // The faults of a frame that comes after `before`. A frame that couldn't be read is none.
 pub spec fn faults_of(schema: Schema, before: [Frame?], frame: Frame?) -> Faults {
   found = frame else return Faults { format: :unreadable }
   at = schema.senders.find_where(it => it.name == found.sender)
     else return Faults { format: :unknown_sender }
-  faults_by(schema.senders[at], followed(schema.senders[at], before), found.bytes)
+  faults_by(schema.senders[at], followed(schema.senders[at], before), found)
 }
 
-pub spec fn faults_by(layout: Sender, earlier: [Sent], bytes: [u8]) -> Faults {
-  format = format_fault(layout, bytes)
-  sent = as_sent(layout, bytes) else return Faults { format }
-  Faults { format, counter: counters.fault_after(earlier, sent) }
+pub spec fn faults_by(layout: Sender, earlier: [Sent], frame: Frame) -> Faults {
+  format = format_fault(layout, frame.bytes)
+  sent = as_sent(layout, frame) else return Faults { format }
+  Faults { format, counter: counters.fault_after(pace_of(layout), earlier, sent) }
 }
 
 pub spec fn format_fault(layout: Sender, bytes: [u8]) -> FormatFault? {
@@ -34,21 +35,26 @@ pub spec fn followed(layout: Sender, frames: [Frame?]) -> [Sent] {
   if frames.size == 0 { return [] }
   earlier = followed(layout, frames[..frames.size - 1])
   if frames[frames.size - 1] is some(last) and last.sender == layout.name {
-    with_frame(layout, earlier, last.bytes)
+    with_frame(layout, earlier, last)
   } else {
     earlier
   }
 }
 
 // A replay is passed over, and so is a frame that's too short to have a counter.
-pub spec fn with_frame(layout: Sender, earlier: [Sent], bytes: [u8]) -> [Sent] {
-  sent = as_sent(layout, bytes) else return earlier
-  if counters.fault_after(earlier, sent) is some(:replay) { earlier } else { earlier + [sent] }
+pub spec fn with_frame(layout: Sender, earlier: [Sent], frame: Frame) -> [Sent] {
+  sent = as_sent(layout, frame) else return earlier
+  fault = counters.fault_after(pace_of(layout), earlier, sent)
+  if fault is some(:replay) { earlier } else { earlier + [sent] }
 }
 
-spec fn as_sent(layout: Sender, bytes: [u8]) -> Sent? {
-  byte = bytes.get(layout.counter_byte) else return none
-  Sent { counter: layout.counter_half(byte), payload: layout.data_in(bytes) }
+spec fn as_sent(layout: Sender, frame: Frame) -> Sent? {
+  byte = frame.bytes.get(layout.counter_byte) else return none
+  Sent {
+    counter: layout.counter_half(byte),
+    payload: layout.data_in(frame.bytes),
+    time: frame.micros,
+  }
 }
 
 // What these frames add to a column, or just those of them that are from one sender.
@@ -91,19 +97,33 @@ pub proof fn two_frames_of_a_sender(
     layout.counter_half(first.bytes[layout.counter_byte]),
     layout.counter_half(second.bytes[layout.counter_byte]),
   )
-  claim if from == to and layout.data_in(first.bytes) == layout.data_in(second.bytes) {
-    fault is some(:replay)
+  spec is_copy = from == to and layout.data_in(first.bytes) == layout.data_in(second.bytes)
+  spec is_judged_by_first = faults_of(schema, before, first).counter is not some(:replay)
+  claim if is_copy and (is_judged_by_first or layout.period_ms is none) { fault is some(:replay) }
+
+  claim if is_judged_by_first and layout.period_ms is none {
+    every k in 1..9 {
+      if to == (from + k) % 16 { is_steps_on(fault, k) }
+    }
   }
 
-  claim if faults_of(schema, before, first).counter is not some(:replay) {
-    every k in 1..9 {
-      if to == (from + k) % 16 {
-        if k == 1 { fault is none } else { fault is some(:gap(_, dropped)) and dropped == k - 1 }
+  // When the clock and the counter agree on a gap, every lost frame is counted, whatever the data.
+  spec distance = second.micros - first.micros
+  claim if is_judged_by_first and not is_copy and layout.period_ms is some(period_ms) {
+    every k in 1..=86_400_000 {
+      if to == (from + k) % 16
+          and -period_ms * 500 <= distance - k * period_ms * 1000 < period_ms * 500
+          and distance <= 24 * 3600 * 1_000_000 {
+        is_steps_on(fault, k)
       }
     }
   }
 
   others_are_passed_over(layout, before + [some(first)], between)
+}
+
+spec fn is_steps_on(fault: CounterFault?, k: Int) -> Bool {
+  if k == 1 { fault is none } else { fault is some(:gap(_, dropped)) and dropped == k - 1 }
 }
 
 proof fn others_are_passed_over(layout: Sender, before: [Frame?], others: [Frame?]) {

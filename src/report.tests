@@ -159,3 +159,51 @@ test "under a schema with any period, a time of 10^12 seconds is unreadable, who
   expect listed([Sender { ..brake, period_ms: none }, horn], log) == []
   expect listed([brake], "1000000000000 stranger 00") == ["frame 1, line 1: unreadable"]
 }
+
+// Message i has the time i/100, the counter i mod 16 and the data byte i, unless it's told
+// otherwise.
+fn message(i: Int, time: Str? = none, byte: Int? = none, sender: Str = "brake") -> Text {
+  (counter, value) = (i % 16, byte else i)
+  usual_time = "{i / 100}.{(i % 100).zero_pad(2)}"
+  hex = "{counter.hex(2)}{value.hex(2)}{(255 - (counter + value) % 256).hex(2)}"
+  "{time else usual_time[..]} {sender} {hex}\n"
+}
+
+fn messages(first: Int, last: Int, time: Str? = none, byte: Int? = none) -> Text {
+  List.filled_by(last - first + 1, i => message(first + i, time, byte)).join("")
+}
+
+fn tally_of(log: Str) -> Tally { written([brake], log).1.total }
+
+test "a gap of a lap or more is counted by the clock" {
+  (next, dropped) = each((60, 40), (36, 16), (35, 15))
+  log = messages(0, 19) + messages(next, next + 2)
+  expect listed([brake], log)
+    == ["frame 21, line 21, time 0.{next}, brake: {dropped} frames dropped after counter 3"]
+  expect tally_of(log) == Tally { ok: 22, after_gap: 1, dropped }
+}
+
+test "a copy of the frame before a gap is a replay, and the next frame shows the gap" {
+  expect listed([brake], messages(0, 19, byte: 0) + messages(35, 36, byte: 0)) == [
+    "frame 21, line 21, time 0.35, brake: replay",
+    "frame 22, line 22, time 0.36, brake: 16 frames dropped after counter 3",
+  ]
+}
+
+test "a burst of the last 12 frames is 12 replays" {
+  log = messages(0, 39) + messages(28, 39, time: "0.395") + message(40)
+  expect listed([brake], log)
+    == List.filled_by(12, i => "frame {41 + i}, line {41 + i}, time 0.395, brake: replay")
+  expect tally_of(log) == Tally { ok: 41, replay: 12 }
+}
+
+test "a gap that the clock agrees with isn't a replay, though the data changed and changed back" {
+  log = messages(0, 39, byte: 0) + messages(40, 42, byte: 1) + messages(51, 69, byte: 0)
+  expect listed([brake], log)
+    == ["frame 44, line 44, time 0.51, brake: 8 frames dropped after counter 10"]
+}
+
+test "a lap that's replayed on time, in place of the real frames, isn't seen" {
+  replayed = List.filled_by(16, i => message(32 + i, byte: 16 + i)).join("")
+  expect tally_of(messages(0, 31) + replayed + messages(48, 60)) == Tally { ok: 61 }
+}
