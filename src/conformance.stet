@@ -1,10 +1,10 @@
 // Checks a log's frames against a schema, one at a time and in order.
-import ./counters { History }
+import ./counters { CounterFault, History }
 import ./frame_rules
 import ./log_lines { Frame }
 import ./schema { Schema, Sender }
 import ./tally { Column, Faults, FormatFault, SenderTally, Summary, Tally }
-import ./timing { pace_of }
+import ./timing { Pace, pace_of, TimingFault }
 
 type Controller { layout: Sender, history: History, tally: Tally = Tally {} }
   claim @history.pace == pace_of(@layout)
@@ -99,11 +99,23 @@ fn Controller.check(edit self, frame: Frame) -> Faults {
 
   var faults = Faults { format: format_fault(@layout, frame.bytes) }
   if @layout.counter_in(frame.bytes) is some(counter) {
+    distance = @history.distance_to(frame.micros)
     faults.counter = @history.follow(counter, @layout.payload_of(frame.bytes), frame.micros)
+    faults.timing = timing_fault(@history.pace, distance, faults.counter)
   }
 
   @tally.add(faults)
   faults
+}
+
+fn timing_fault(pace: Pace?, distance: Int?, counter: CounterFault?) -> TimingFault? {
+  periods = match counter {
+    none | some(:stuck) => 1
+    some(:gap(_, dropped)) => dropped + 1
+    some(:replay) => return none
+  }
+
+  (try pace).fault_in(try distance, periods)
 }
 
 // In a frame of the wrong length, there's no telling which byte was meant as the checksum.

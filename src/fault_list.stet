@@ -5,6 +5,7 @@ import ./frame_rules
 import ./log_lines { Frame }
 import ./schema { Schema }
 import ./tally { Faults, FormatFault }
+import ./timing { TimingFault }
 
 pub spec fn for_lines(schema: Schema, lines: [List<u8>]) -> [u8] {
   last = lines.last() else return []
@@ -25,7 +26,8 @@ pub spec fn entries(frame_number: Int, line_number: Int, frame: Frame?, faults: 
     + signed_decimal(line_number)
     + if frame is some(found) { ", time " + found.time + ", " + found.sender } else { "" }
   (if faults.format is some(fault) { place + ": " + format_words(fault) + "\n" } else { [] })
-    + if faults.counter is some(fault) { place + ": " + counter_words(fault) + "\n" } else { [] }
+    + (if faults.counter is some(fault) { place + ": " + counter_words(fault) + "\n" } else { [] })
+    + if faults.timing is some(fault) { place + ": " + timing_words(fault) + "\n" } else { [] }
 }
 
 pub spec fn format_words(fault: FormatFault) -> [u8] {
@@ -46,6 +48,17 @@ pub spec fn counter_words(fault: CounterFault) -> [u8] {
     :gap(from, dropped) =>
       amount(dropped, "frame") + " dropped after counter " + signed_decimal(from)
   }
+}
+
+pub spec fn timing_words(fault: TimingFault) -> [u8] {
+  match fault {
+    :early(micros) => "early by " + seconds(micros)
+    :late(micros) => "late by " + seconds(micros)
+  }
+}
+
+pub spec fn seconds(micros: Int) -> [u8] {
+  signed_decimal(micros / 1_000_000) + "." + zero_padded(micros % 1_000_000, 6) + " s"
 }
 
 spec fn amount(count: Int, noun: [u8]) -> [u8] {

@@ -4,7 +4,7 @@ import ./counters { CounterFault, Sent }
 import ./log_lines { Frame }
 import ./schema { Schema, Sender }
 import ./tally { Column, Faults, FormatFault, Summary }
-import ./timing { pace_of }
+import ./timing { pace_of, TimingFault }
 
 // The faults of a frame that comes after `before`. A frame that couldn't be read is none.
 pub spec fn faults_of(schema: Schema, before: [Frame?], frame: Frame?) -> Faults {
@@ -17,7 +17,23 @@ pub spec fn faults_of(schema: Schema, before: [Frame?], frame: Frame?) -> Faults
 pub spec fn faults_by(layout: Sender, earlier: [Sent], frame: Frame) -> Faults {
   format = format_fault(layout, frame.bytes)
   sent = as_sent(layout, frame) else return Faults { format }
-  Faults { format, counter: counters.fault_after(pace_of(layout), earlier, sent) }
+  counter = counters.fault_after(pace_of(layout), earlier, sent)
+  Faults { format, counter, timing: timing_fault(layout, earlier, sent, counter) }
+}
+
+// A frame is due one period on for each step, or one period on if its counter is stuck.
+pub spec fn timing_fault(
+  layout: Sender,
+  earlier: [Sent],
+  next: Sent,
+  counter: CounterFault?,
+) -> TimingFault? {
+  (pace, last) = (try pace_of(layout), try earlier.last())
+  if counter is some(:replay) { return none }
+  steps = if counter is some(:gap(_, dropped)) { dropped + 1 } else { 1 }
+  due = last.time + steps * pace.period
+  if (next.time - due).abs() <= pace.tolerance { return none }
+  if next.time < due { :early(due - next.time) } else { :late(next.time - due) }
 }
 
 pub spec fn format_fault(layout: Sender, bytes: [u8]) -> FormatFault? {

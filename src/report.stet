@@ -7,6 +7,7 @@ import ./frame_rules
 import ./log_lines { Frame, Line }
 import ./schema { Schema }
 import ./tally { FormatFault, Summary, Tally }
+import ./timing { TimingFault }
 
 pub unique type Writer {
   pub readonly log: ProofOnly<List<u8>> = proof_only([]),
@@ -66,7 +67,7 @@ pub fn Writer.finish(edit self) -> Text {
   proof fault_list.is_empty_when_all_are_ok(@checker.schema, @ended_lines)
   summary = @summary()
   none_found = if summary.total.ok == summary.total.frames() { "none\n" } else { "" }
-  "{last_faults}{none_found}\nTally\n{tally_table(summary)}\nResult: {verdict(summary)}\n"
+  "{last_faults}{none_found}\nTally\n{tally_table(summary, @is_timed)}\nResult: {verdict(summary)}\n"
 }
 
 pub fn Writer.summary(self) -> Summary {
@@ -128,12 +129,13 @@ fn check_frame(edit checker: Checker, line_number: Int, frame: Frame?, edit text
     )
 
   faults = checker.check(frame)
-  if faults.format is none and faults.counter is none { return }
+  if faults.format is none and faults.counter is none and faults.timing is none { return }
 
   var place = "frame {checker.frames}, line {line_number}"
   if frame is some(found) { place.add(", time {found.time}, {found.sender}") }
   if faults.format is some(fault) { text.add("{place}: {describe_format(fault)}\n") }
   if faults.counter is some(fault) { text.add("{place}: {describe_counter(fault)}\n") }
+  if faults.timing is some(fault) { text.add("{place}: {describe_timing(fault)}\n") }
 }
 
 fn describe_format(fault: FormatFault) -> Text {
@@ -156,6 +158,21 @@ fn describe_counter(fault: CounterFault) -> Text {
     :stuck => "stuck counter, repeated with a different payload"
     :gap(from, dropped) => "{dropped.with_noun("frame", "frames")} dropped after counter {from}"
   }
+}
+
+fn describe_timing(fault: TimingFault) -> Text {
+  claim result == fault_list.timing_words(fault)
+
+  match fault {
+    :early(micros) => "early by {in_seconds(micros)}"
+    :late(micros) => "late by {in_seconds(micros)}"
+  }
+}
+
+fn in_seconds(micros: Int) -> Text {
+  claim result == fault_list.seconds(micros)
+
+  "{micros / 1_000_000}.{(micros % 1_000_000).zero_pad(6)} s"
 }
 
 // The outcome in a few words. A log only conforms if every sender was heard from.
@@ -199,6 +216,8 @@ fn in_words(tally: Tally) -> Text {
     (tally.replay, "replayed"),
     (tally.stuck_counter, "with a stuck counter"),
     (tally.after_gap, "after a gap"),
+    (tally.early, "early"),
+    (tally.late, "late"),
   ]
 
   listed = counts
@@ -212,10 +231,14 @@ fn from_no_sender(total: Tally) -> Tally {
   Tally { unreadable: total.unreadable, unknown_sender: total.unknown_sender }
 }
 
-fn tally_table(summary: Summary) -> Text {
+fn tally_table(summary: Summary, is_timed: Bool) -> Text {
   Summary { total, senders } = summary
   var rows = [column_titles] + senders.map(sender => tally_row(sender.name, sender.tally))
   rows.append([tally_row("(other)", from_no_sender(total)), tally_row("(total)", total)])
+  if not is_timed {
+    for edit row in rows { row.truncate(untimed_column_count) }
+  }
+
   unicode.format_table(rows, List.filled_by(column_titles.size, i => if i == 0 {
     :left
   } else {
@@ -225,8 +248,10 @@ fn tally_table(summary: Summary) -> Text {
 
 const column_titles: List<Text> = [
   "sender", "frames", "ok", "unreadable", "unknown", "length", "checksum", "replay", "stuck",
-  "after-gap", "dropped",
+  "after-gap", "dropped", "early", "late",
 ]
+
+const untimed_column_count = 11  // The rest are left out under a schema with no period.
 
 fn tally_row(name: Str, tally: Tally) -> List<Text> {
   Tally {
@@ -238,6 +263,8 @@ fn tally_row(name: Str, tally: Tally) -> List<Text> {
     replay,
     stuck_counter,
     after_gap,
+    early,
+    late,
     dropped,
   } = tally
 
@@ -252,6 +279,8 @@ fn tally_row(name: Str, tally: Tally) -> List<Text> {
     stuck_counter,
     after_gap,
     dropped,
+    early,
+    late,
   ]
   ["{name}"] + counts.map(count => "{count}")
 }

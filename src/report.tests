@@ -82,7 +82,7 @@ test "each count is shown under its own name" {
     senders: [SenderTally { name: "brake", tally }],
   }
 
-  expect tally_table(summary).lines() == [
+  expect tally_table(summary, is_timed: false).lines() == [
     "sender   frames  ok  unreadable  unknown  length  checksum  replay  stuck  after-gap  dropped",
     "brake        31   1           0        0       4         5       6      7          8        9",
     "(other)       5   0           2        3       0         0       0      0          0        0",
@@ -206,4 +206,69 @@ test "a gap that the clock agrees with isn't a replay, though the data changed a
 test "a lap that's replayed on time, in place of the real frames, isn't seen" {
   replayed = List.filled_by(16, i => message(32 + i, byte: 16 + i)).join("")
   expect tally_of(messages(0, 31) + replayed + messages(48, 60)) == Tally { ok: 61 }
+}
+
+test "a frame is early or late once it misses by a microsecond more than the tolerance" {
+  times = ["", ".0110009", ".020", ".031001", ".04", ".03"]
+  log = List.filled_by(6, i => message(i, time: "1700000000{times[i]}")).join("")
+  expect listed([brake], log) == [
+    "frame 4, line 4, time 1700000000.031001, brake: late by 0.001001 s",
+    "frame 5, line 5, time 1700000000.04, brake: early by 0.001001 s",
+    "frame 6, line 6, time 1700000000.03, brake: early by 0.020000 s",
+  ]
+  expect tally_of(log) == Tally { ok: 3, early: 2, late: 1 }
+}
+
+test "the tolerance may be none of the period, or all of it" {
+  (exact, loose) =
+    (Sender { ..brake, tolerance_percent: 0 }, Sender { ..brake, tolerance_percent: 100 })
+  expect listed([exact], messages(0, 1) + message(2, time: "0.020001"))
+    == ["frame 3, line 3, time 0.020001, brake: late by 0.000001 s"]
+  expect listed([loose], messages(0, 1, time: "0") + message(2) + message(3, time: "0.040001"))
+    == ["frame 4, line 4, time 0.040001, brake: late by 0.010001 s"]
+}
+
+test "a frame's faults are listed as format, counter and timing, and it's tallied under the first" {
+  log = messages(0, 1) + message(2, time: "0.14") + "0.15 brake 050500"
+  expect listed([brake], log) == [
+    "frame 3, line 3, time 0.14, brake: late by 0.120000 s",
+    "frame 4, line 4, time 0.15, brake: bad checksum, 00 instead of f5",
+    "frame 4, line 4, time 0.15, brake: 2 frames dropped after counter 2",
+    "frame 4, line 4, time 0.15, brake: early by 0.020000 s",
+  ]
+  expect tally_of(log) == Tally { ok: 2, late: 1, bad_checksum: 1, dropped: 2 }
+}
+
+test "a stuck frame is due one period on, and one with no counter isn't timed" {
+  log = message(0)
+    + message(0, time: "0.014", byte: 1)
+    + "0.015 brake\n"
+    + message(1, time: "0.024")
+  expect listed([brake], log) == [
+    "frame 2, line 2, time 0.014, brake: stuck counter, repeated with a different payload",
+    "frame 2, line 2, time 0.014, brake: late by 0.004000 s",
+    "frame 3, line 3, time 0.015, brake: wrong length, 0 bytes instead of 3",
+  ]
+  expect tally_of(log) == Tally { ok: 2, stuck_counter: 1, wrong_length: 1 }
+}
+
+test "the clock may jump from one end of its range to the other, and back" {
+  log = message(0) + message(1, time: "999999999999.999999") + message(2, time: "0")
+  expect listed([brake], log) == [
+    "frame 2, line 2, time 999999999999.999999, brake: late by 999999999999.989999 s",
+    "frame 3, line 3, time 0, brake: early by 1000000000000.009999 s",
+  ]
+}
+
+test "under a schema with a period, the tally has the counts of timing too" {
+  tally = Tally { ok: 1, dropped: 2, early: 3, late: 4 }
+  summary = Summary { total: tally, senders: [SenderTally { name: "brake", tally }] }
+  expect tally_table(summary, is_timed: true).lines().map(line => line.words().list().join(" "))
+    == [
+      "sender frames ok unreadable unknown length checksum replay stuck after-gap dropped early late",
+      "brake 8 1 0 0 0 0 0 0 0 2 3 4",
+      "(other) 0 0 0 0 0 0 0 0 0 0 0 0",
+      "(total) 8 1 0 0 0 0 0 0 0 2 3 4",
+    ]
+  expect sender_lines(summary) == "brake: 8 frames (1 ok, 3 early, 4 late), and 2 dropped\n"
 }

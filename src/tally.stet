@@ -1,6 +1,7 @@
 // What can be wrong with a frame, and the counts of those things.
 import json { Json }
 import ./counters { CounterFault }
+import ./timing { TimingFault }
 
 pub type FormatFault =
   | unreadable
@@ -9,7 +10,11 @@ pub type FormatFault =
   | bad_checksum(found: u8, expected: u8)
 
 // All that's wrong with one frame.
-pub data Faults { format: FormatFault? = none, counter: CounterFault? = none }
+pub data Faults {
+  format: FormatFault? = none,
+  counter: CounterFault? = none,
+  timing: TimingFault? = none,
+}
 
 pub data Tally {
   ok: Int = 0,
@@ -20,6 +25,8 @@ pub data Tally {
   replay: Int = 0,
   stuck_counter: Int = 0,
   after_gap: Int = 0,
+  early: Int = 0,
+  late: Int = 0,
   dropped: Int = 0,  // These frames aren't in the log, so they're no part of `frames()`.
 }
 
@@ -36,6 +43,8 @@ pub fn Tally.frames(self) -> Int {
     + @replay
     + @stuck_counter
     + @after_gap
+    + @early
+    + @late
 }
 
 pub spec fn Tally.counted(self) -> Int {
@@ -48,6 +57,8 @@ pub spec fn Tally.counted(self) -> Int {
     @replay,
     @stuck_counter,
     @after_gap,
+    @early,
+    @late,
   ].sum()
 }
 
@@ -60,6 +71,8 @@ pub spec type Column =
   | replay
   | stuck_counter
   | after_gap
+  | early
+  | late
   | dropped
 
 pub spec fn Tally.in_column(self, column: Column) -> Int {
@@ -72,6 +85,8 @@ pub spec fn Tally.in_column(self, column: Column) -> Int {
     :replay => @replay
     :stuck_counter => @stuck_counter
     :after_gap => @after_gap
+    :early => @early
+    :late => @late
     :dropped => @dropped
   }
 }
@@ -80,7 +95,7 @@ pub spec fn Tally.in_column(self, column: Column) -> Int {
 pub spec fn Faults.amount_in(self, column: Column) -> Int {
   is_sound = @format is none
   match column {
-    :ok => Int(is_sound and @counter is none)
+    :ok => Int(is_sound and @counter is none and @timing is none)
     :unreadable => Int(@format is some(:unreadable))
     :unknown_sender => Int(@format is some(:unknown_sender))
     :wrong_length => Int(@format is some(:wrong_length(_, _)))
@@ -88,14 +103,24 @@ pub spec fn Faults.amount_in(self, column: Column) -> Int {
     :replay => Int(is_sound and @counter is some(:replay))
     :stuck_counter => Int(is_sound and @counter is some(:stuck))
     :after_gap => Int(is_sound and @counter is some(:gap(_, _)))
+    :early => Int(is_sound and @counter is none and @timing is some(:early(_)))
+    :late => Int(is_sound and @counter is none and @timing is some(:late(_)))
     :dropped => if @counter is some(:gap(_, dropped)) { dropped } else { 0 }
   }
 }
 
-// Counts a frame once. If it has two faults, that's under the one in its format.
+// Counts a frame once. If it has several faults, that's under the first of format, counter and
+// timing.
 pub fn Tally.add(edit self, faults: Faults) {
   claim @counted() == (old self).counted() + 1
-  claim @ok == old @ok + if faults.format is none and faults.counter is none { 1 } else { 0 }
+  claim @ok
+    == old @ok
+      + if faults.format is none and faults.counter is none and faults.timing is none {
+        1
+      } else {
+        0
+      }
+
   claim @dropped
     == old @dropped + if faults.counter is some(:gap(_, dropped)) { dropped } else { 0 }
   claim every column: Column {
@@ -110,7 +135,11 @@ pub fn Tally.add(edit self, faults: Faults) {
     (none, some(:replay)) => @replay += 1
     (none, some(:stuck)) => @stuck_counter += 1
     (none, some(:gap(_, _))) => @after_gap += 1
-    (none, none) => @ok += 1
+    (none, none) => match faults.timing {
+      some(:early(_)) => @early += 1
+      some(:late(_)) => @late += 1
+      none => @ok += 1
+    }
   }
 
   if faults.counter is some(:gap(_, dropped)) { @dropped += dropped }

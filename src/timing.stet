@@ -6,6 +6,9 @@ type Tolerance = Int where 0 <= it <= 60_000_000
 
 pub data Pace { period: Period, tolerance: Tolerance }
 
+// Each holds how far the frame was from when it was due.
+pub type TimingFault = early(Int) | late(Int)
+
 const default_tolerance_percent = 10
 const longest_countable_gap = 24h.micros()
 
@@ -38,4 +41,10 @@ pub spec fn Pace.whole_periods(self, distance: Int) -> Int? {
 
   n = distance.floor_div(@period) + Int(2 * distance.floor_mod(@period) >= @period)
   if n >= 1 and distance <= 86_400_000_000 { n } else { none }
+}
+
+// Judges a frame that's due this many periods after the one before it.
+pub fn Pace.fault_in(self, distance: Int, periods: Int) -> TimingFault? {
+  miss = distance - periods * @period
+  if miss > @tolerance { :late(miss) } else if miss < -@tolerance { :early(-miss) } else { none }
 }
