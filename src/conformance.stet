@@ -1,18 +1,26 @@
 // Checks a log's frames against a schema, one at a time and in order.
 import ./counters { CounterFault, History }
 import ./frame_rules
-import ./log_lines { Frame }
+import ./log_lines { Frame, Micros }
 import ./schema { Schema, Sender }
+import ./silences { Edge, Ends, Place, Silence }
 import ./tally { Column, Faults, FormatFault, SenderTally, Summary, Tally }
 import ./timing { Pace, pace_of, TimingFault }
 
-type Controller { layout: Sender, history: History, tally: Tally = Tally {} }
+type Controller {
+  layout: Sender,
+  history: History,
+  tally: Tally = Tally {},
+  heard: Ends<Place> = Ends {},  // This is only kept if it has a period.
+}
   claim @history.pace == pace_of(@layout)
 
 pub type Checker {
   pub readonly schema: ProofOnly<Schema>,
   pub readonly checked: ProofOnly<List<Frame?>> = proof_only([]),
+  pub readonly line_numbers: ProofOnly<List<Int>> = proof_only([]),
   pub readonly frames: Int = 0,
+  times: Ends<Micros> = Ends {},  // of the readable frames
   total: Tally = Tally {},
   controllers: List<Controller>,
   positions: Map<Text, Size>,  // where each name is in `controllers`
@@ -27,7 +35,7 @@ pub type Checker {
   }
 
   // All that the checker holds follows from the schema and the frames so far.
-  claim @frames == @checked.size
+  claim @frames == @checked.size and @frames == @line_numbers.size
   claim @controllers.size == @schema.senders.size
   claim every name: Text {
     @positions.get(name) == @schema.senders.find_where(it => it.name == name)
@@ -43,6 +51,51 @@ pub type Checker {
   claim every column: Column {
     @total.in_column(column) == frame_rules.count(@schema, @checked, column, only: none)
   }
+  claim @times.first == frame_rules.time_at(@checked, :first, only: none)
+  claim @times.last == frame_rules.time_at(@checked, :last, only: none)
+  claim every controller in @controllers {
+    if controller.layout.period_ms is not none {
+      are_ends_of(controller.heard, controller.layout.name, @checked, @line_numbers)
+    }
+  }
+
+spec fn are_ends_of(
+  heard: Ends<Place>,
+  sender: Str,
+  frames: [Frame?],
+  line_numbers: [Int],
+) -> Bool {
+  is_place_of(
+    heard.first,
+    frame_rules.index_at(frames, :first, only: sender),
+    sender,
+    frames,
+    line_numbers,
+  )
+    and is_place_of(
+      heard.last,
+      frame_rules.index_at(frames, :last, only: sender),
+      sender,
+      frames,
+      line_numbers,
+    )
+}
+
+pub spec fn is_place_of(
+  place: Place?,
+  index: Int?,
+  sender: Str,
+  frames: [Frame?],
+  line_numbers: [Int],
+) -> Bool {
+  (some(found), some(at)) = (place, index) else return place is none and index is none
+  found.frame_number == at + 1
+    and line_numbers.get(at) == some(found.line_number)
+    and frames.get(at) is some(some(frame))
+    and frame.sender == sender
+    and frame.time == found.time
+    and frame.micros == found.micros
+}
 
 pub fn Checker.new(schema: Schema) -> Checker {
   claim result.frames == 0 and result.schema == schema and result.checked.size == 0
@@ -55,23 +108,47 @@ pub fn Checker.new(schema: Schema) -> Checker {
 }
 
 // Checks and counts the log's next frame, which is none if it couldn't be read.
-pub fn Checker.check(edit self, frame: Frame?) -> Faults {
+pub fn Checker.check(edit self, frame: Frame?, line_number: Int) -> Faults {
   claim @frames == old @frames + 1
   claim result == frame_rules.faults_of(@schema, old @checked, frame)
   claim @checked == old @checked + [frame] and @schema == old @schema
+  claim @line_numbers == old @line_numbers + [line_number]
 
   faults = match frame {
     none => Faults { format: :unreadable }
     some(found) => match @positions.get(found.sender) {
       none => Faults { format: :unknown_sender }
-      some(at) => @controllers[at].check(found)
+      some(at) => {
+        @controllers[at].hear(found, @frames + 1, line_number)
+        @controllers[at].check(found)
+      }
     }
   }
 
+  if frame is some(found) { @times.see(found.micros) }
+  @line_numbers = proof_only(@line_numbers + [line_number])
   @checked = proof_only(@checked + [frame])
   @frames += 1
   @total.add(faults)
   faults
+}
+
+// The silence of the schema's sender at this position, if the log ends here.
+pub fn Checker.silence(self, at: Size, edge: Edge) -> Silence? {
+  proved require at < @schema.senders.size
+  spec layout = @schema.senders[at]
+  claim result?.micros == frame_rules.silence(layout, @checked, edge)
+  claim if result is some(found) {
+    is_place_of(
+      found.place,
+      frame_rules.index_at(@checked, edge, only: layout.name),
+      layout.name,
+      @checked,
+      @line_numbers,
+    )
+  }
+
+  @controllers[at].silence(@times, edge)
 }
 
 pub fn Checker.summary(self) -> Summary {
@@ -83,8 +160,25 @@ pub fn Checker.summary(self) -> Summary {
   claim result.adds_up()
   claim frame_rules.is_tally_of(result, @schema, @checked)
 
-  senders = @controllers.map(it => SenderTally { name: it.layout.name, tally: it.tally })
-  Summary { total: @total, senders }
+  senders = @controllers.map(it => SenderTally {
+    name: it.layout.name,
+    tally: Tally { ..it.tally, silences: it.silence_count(@times) },
+  })
+
+  Summary { total: Tally { ..@total, silences: senders.sum(it => it.tally.silences) }, senders }
+}
+
+fn Controller.hear(edit self, frame: Frame, frame_number: Int, line_number: Int) {
+  if @layout.period_ms is none { return }
+  @heard.see(Place { frame_number, line_number, time: frame.time, micros: frame.micros })
+}
+
+fn Controller.silence(self, log: Ends<Micros>, edge: Edge) -> Silence? {
+  silences.find(try @history.pace, @heard, log, edge)
+}
+
+fn Controller.silence_count(self, log: Ends<Micros>) -> Int {
+  Int(@silence(log, :first) is not none) + Int(@silence(log, :last) is not none)
 }
 
 fn Controller.check(edit self, frame: Frame) -> Faults {

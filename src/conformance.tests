@@ -7,9 +7,11 @@ const chassis = Schema {
   ],
 }
 
+fn Checker.check_next(edit self, frame: Frame?) -> Faults { @check(frame, @frames + 1) }
+
 fn faults_in(lines: [Str]) -> List<Faults> {
   var checker = Checker(chassis)
-  lines.map(line => checker.check(log_lines.parse(line)))
+  lines.map(line => checker.check_next(log_lines.parse(line)))
 }
 
 test "a frame with two faults has both reported" {
@@ -54,7 +56,7 @@ test "the tally says what happened on the bus" (events: List<Event>) {
   var checker = Checker(chassis), counts = [14, 3], expected = [Tally { ok: 1 }, Tally { ok: 1 }]
   var strangers = 0, noise = 0
   for source in Source.all {
-    _ = checker.check(frame_from(source, counts[Int(source)], 0))
+    _ = checker.check_next(frame_from(source, counts[Int(source)], 0))
   }
 
   for event in events {
@@ -62,16 +64,16 @@ test "the tally says what happened on the bus" (events: List<Event>) {
       :send(source, value) | :send_twice(source, value) => {
         counts[Int(source)] += 1
         frame = frame_from(source, counts[Int(source)], value)
-        expect checker.check(frame) == Faults {}
+        expect checker.check_next(frame) == Faults {}
         expected[Int(source)].ok += 1
         if event is :send_twice(_, _) {
-          expect checker.check(frame) == Faults { counter: :replay }
+          expect checker.check_next(frame) == Faults { counter: :replay }
           expected[Int(source)].replay += 1
         }
       }
       :drop_then_send(source, skipped) => {
         counts[Int(source)] += skipped + 1
-        _ = checker.check(frame_from(source, counts[Int(source)], 0))
+        _ = checker.check_next(frame_from(source, counts[Int(source)], 0))
         expected[Int(source)].after_gap += 1
         expected[Int(source)].dropped += skipped
       }
@@ -79,15 +81,15 @@ test "the tally says what happened on the bus" (events: List<Event>) {
         counts[Int(source)] += 1
         var frame = frame_from(source, counts[Int(source)], 0)
         frame.bytes[1] = 1
-        _ = checker.check(frame)
+        _ = checker.check_next(frame)
         expected[Int(source)].bad_checksum += 1
       }
       :stranger => {
-        _ = checker.check(Frame { time: "0", sender: "horn", bytes: [] })
+        _ = checker.check_next(Frame { time: "0", sender: "horn", bytes: [] })
         strangers += 1
       }
       :noise => {
-        _ = checker.check(none)
+        _ = checker.check_next(none)
         noise += 1
       }
     }

@@ -3,7 +3,8 @@
 import ./counters { CounterFault }
 import ./frame_rules
 import ./log_lines { Frame }
-import ./schema { Schema }
+import ./schema { Schema, Sender }
+import ./silences { Edge }
 import ./tally { Faults, FormatFault }
 import ./timing { TimingFault }
 
@@ -18,16 +19,42 @@ pub spec fn for_lines(schema: Schema, lines: [List<u8>]) -> [u8] {
   for_lines(schema, before) + entries(earlier.size + 1, lines.size, frame, faults)
 }
 
+// These follow all the other faults.
+pub spec fn for_silences(senders: [Sender], frames: [Frame?], line_numbers: [Int]) -> [u8] {
+  last = senders.last() else return []
+  for_silences(senders[..senders.size - 1], frames, line_numbers)
+    + silence_entry(last, frames, line_numbers, :first)
+    + silence_entry(last, frames, line_numbers, :last)
+}
+
+pub spec fn silence_entry(
+  layout: Sender,
+  frames: [Frame?],
+  line_numbers: [Int],
+  edge: Edge,
+) -> [u8] {
+  length = frame_rules.silence(layout, frames, edge) else return []
+  at = frame_rules.index_at(frames, edge, only: layout.name) else return []
+  place_words(at + 1, line_numbers.get(at) else 0, frames[at])
+    + (if edge is :first { ": silent for the first " } else { ": silent for the last " })
+    + seconds(length)
+    + "\n"
+}
+
 // A line for each of one frame's faults.
 pub spec fn entries(frame_number: Int, line_number: Int, frame: Frame?, faults: Faults) -> [u8] {
-  place = "frame "
+  place = place_words(frame_number, line_number, frame)
+  (if faults.format is some(fault) { place + ": " + format_words(fault) + "\n" } else { [] })
+    + (if faults.counter is some(fault) { place + ": " + counter_words(fault) + "\n" } else { [] })
+    + if faults.timing is some(fault) { place + ": " + timing_words(fault) + "\n" } else { [] }
+}
+
+spec fn place_words(frame_number: Int, line_number: Int, frame: Frame?) -> [u8] {
+  "frame "
     + signed_decimal(frame_number)
     + ", line "
     + signed_decimal(line_number)
     + if frame is some(found) { ", time " + found.time + ", " + found.sender } else { "" }
-  (if faults.format is some(fault) { place + ": " + format_words(fault) + "\n" } else { [] })
-    + (if faults.counter is some(fault) { place + ": " + counter_words(fault) + "\n" } else { [] })
-    + if faults.timing is some(fault) { place + ": " + timing_words(fault) + "\n" } else { [] }
 }
 
 pub spec fn format_words(fault: FormatFault) -> [u8] {

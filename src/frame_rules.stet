@@ -1,8 +1,9 @@
 // Says what a log's faults and tally have to be, given its frames. None of this runs. The checker
 // is proved to agree with it, so keep it apart from the checker's code.
 import ./counters { CounterFault, Sent }
-import ./log_lines { Frame }
+import ./log_lines { Frame, Micros }
 import ./schema { Schema, Sender }
+import ./silences { Edge }
 import ./tally { Column, Faults, FormatFault, Summary }
 import ./timing { pace_of, TimingFault }
 
@@ -82,9 +83,40 @@ pub spec fn count(schema: Schema, frames: [Frame?], column: Column, only: Str?) 
     + if is_counted { faults_of(schema, before, last).amount_in(column) } else { 0 }
 }
 
+// The index of the first or the last frame that's readable, or else of those from one sender.
+pub spec fn index_at(frames: [Frame?], edge: Edge, only: Str?) -> Int? {
+  claim if result is some(at) { 0 <= at < frames.size and frames[at] is not none }
+
+  if frames.size == 0 { return none }
+  earlier = index_at(frames[..frames.size - 1], edge, only)
+  is_wanted = frames[frames.size - 1] is some(last) and (only is none or only == some(last.sender))
+  if is_wanted and (edge is :last or earlier is none) { frames.size - 1 } else { earlier }
+}
+
+pub spec fn time_at(frames: [Frame?], edge: Edge, only: Str?) -> Micros? {
+  frames[try index_at(frames, edge, only)]?.micros
+}
+
+// How long a sender went unheard at one end of the log, if that's too long.
+pub spec fn silence(layout: Sender, frames: [Frame?], edge: Edge) -> Int? {
+  pace = try pace_of(layout)
+  own = try time_at(frames, edge, only: layout.name)
+  log = try time_at(frames, edge, only: none)
+  length = if edge is :first { own - log } else { log - own }
+  if length > pace.period + pace.tolerance { length } else { none }
+}
+
+pub spec fn silence_count(layout: Sender, frames: [Frame?]) -> Int {
+  Int(silence(layout, frames, :first) is not none) + Int(silence(layout, frames, :last) is not none)
+}
+
 pub spec fn is_tally_of(summary: Summary, schema: Schema, frames: [Frame?]) -> Bool {
   summary.senders.size == schema.senders.size
-    and (every at, sender in summary.senders { sender.name == schema.senders[at].name })
+    and (every at, sender in summary.senders {
+      sender.name == schema.senders[at].name
+        and sender.tally.silences == silence_count(schema.senders[at], frames)
+    })
+    and summary.total.silences == summary.senders.sum(it => it.tally.silences)
     and every column: Column {
       summary.total.in_column(column) == count(schema, frames, column, only: none)
         and every sender in summary.senders {

@@ -114,6 +114,15 @@ pub spec fn frames_on(lines: [List<u8>], is_timed: Bool) -> [Frame?] {
   if counts_as_frame(last) { before + [frame_on(last, is_timed)] } else { before }
 }
 
+// The number of the line that each of those frames is on.
+pub spec fn line_numbers(lines: [List<u8>]) -> [Int] {
+  claim result.size == lines.count(line => counts_as_frame(line))
+
+  last = lines.last() else return []
+  before = line_numbers(lines[..lines.size - 1])
+  if counts_as_frame(last) { before + [lines.size] } else { before }
+}
+
 pub spec fn counts_as_frame(line: [u8]) -> Bool {
   is_over_64_kib(line) or not is_blank_or_comment(line)
 }

@@ -392,6 +392,36 @@ test "the summary and the report are mailed once, to the engineer who asked" wit
   })
 }
 
+test "a silence is in the run, the report and the mail, under a schema with a period"
+    with scenarios {
+  with_server(() => {
+    ann = sign_up("ann")
+    team = start_team(ann)
+    horn = brake_with("").replace("brake", "horn")
+    expect publish_json(ann, team, [brake_with(`,"period_ms":10`), horn]).status() == 201
+    expect publish_json(ann, team, [brake_with(""), horn]).status() == 201
+
+    since = checkpoint()
+    uploaded =
+      upload(ann, team, "0 horn 0000ff\n0.50 brake 0232cb\n0.51 brake 0333c9\n3600 horn 0101fd\n")
+    run = run_path(team, uploaded)
+    expect delivery_of(ann, run) == "sent"
+    shown = ann.get(run)
+    expect shown.text_at("result") == "no faults in 4 frames, but 2 silences"
+    expect ["ok", "early", "late", "silences"].map(name => shown.int_at("tally.total.{name}"))
+      == [4, 0, 0, 2]
+    expect shown.int_at("tally.senders.0.tally.silences") == 2
+
+    received = last_as_reply(since.outgoing_calls("MAIL"))
+    expect received.contains("brake: 2 frames (2 ok), and 2 silences")
+    expect received.contains("frame 2, line 2, time 0.50, brake: silent for the first 0.500000 s")
+
+    again = run_path(team, ann.post("{team}/logs/{uploaded.text_at("log")}/runs", `{"schema":2}`))
+    expect finished(ann, again).text_at("result") == "conforms, with no faults in 4 frames"
+    expect not unzip(ann.get("{again}/report").bytes()).contains("silen")
+  })
+}
+
 test "a report that's too large to mail is replaced by where to download it" with scenarios {
   with_server(() => {
     kill()

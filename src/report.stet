@@ -6,6 +6,7 @@ import ./fault_list
 import ./frame_rules
 import ./log_lines { Frame, Line }
 import ./schema { Schema }
+import ./silences { Edge, Silence }
 import ./tally { FormatFault, Summary, Tally }
 import ./timing { TimingFault }
 
@@ -20,12 +21,22 @@ pub unique type Writer {
   // However the log was cut into chunks, the checker has had each of its frames once, in order.
   claim @log.parts('\n') == @ended_lines + [@line.whole]
   claim @checker.checked == log_lines.frames_on(@ended_lines, @is_timed)
+  claim @checker.line_numbers == log_lines.line_numbers(@ended_lines)
   claim @line_number == @ended_lines.size + 1
   claim @is_timed == @checker.schema.is_timed()
 
 // What the report has to list for the lines that have ended.
 pub spec fn Writer.faults_so_far(self) -> [u8] {
   fault_list.for_lines(@checker.schema, @ended_lines)
+}
+
+// What it has to list after those, if the log ends there.
+pub spec fn Writer.silences_so_far(self) -> [u8] {
+  fault_list.for_silences(
+    @checker.schema.senders,
+    log_lines.frames_on(@ended_lines, @is_timed),
+    log_lines.line_numbers(@ended_lines),
+  )
 }
 
 pub fn Writer.new(schema: Schema) -> Writer {
@@ -59,15 +70,21 @@ pub fn Writer.add(edit self, chunk: [u8]) -> Text {
 pub fn Writer.finish(edit self) -> Text {
   claim @ended_lines == (old @log).parts('\n') and @checker.schema == old @checker.schema
   claim ((old self).faults_so_far() + result).starts_with(
-    (if @faults_so_far().size == 0 { "none\n" } else { @faults_so_far() }) + "\nTally\n"
+    or_none(@faults_so_far() + @silences_so_far()) + "\nTally\n"
   )
 
   var last_faults = ""
   @end_line(edit last_faults)
   proof fault_list.is_empty_when_all_are_ok(@checker.schema, @ended_lines)
   summary = @summary()
-  none_found = if summary.total.ok == summary.total.frames() { "none\n" } else { "" }
+  last_faults.add(list_silences(@checker, summary))
+  is_faultless = summary.total.ok == summary.total.frames() and last_faults.is_empty()
+  none_found = if is_faultless { "none\n" } else { "" }
   "{last_faults}{none_found}\nTally\n{tally_table(summary, @is_timed)}\nResult: {verdict(summary)}\n"
+}
+
+spec fn or_none(list: [u8]) -> [u8] {
+  if list.size == 0 { "none\n" } else { list }
 }
 
 pub fn Writer.summary(self) -> Summary {
@@ -120,6 +137,7 @@ fn Writer.end_line(edit self, edit text: Text) {
 fn check_frame(edit checker: Checker, line_number: Int, frame: Frame?, edit text: Text) {
   spec before = old checker.checked
   claim checker.checked == before + [frame] and checker.schema == old checker.schema
+  claim checker.line_numbers == old checker.line_numbers + [line_number]
   claim text
     == old text + fault_list.entries(
       before.size + 1,
@@ -128,7 +146,7 @@ fn check_frame(edit checker: Checker, line_number: Int, frame: Frame?, edit text
       frame_rules.faults_of(checker.schema, before, frame),
     )
 
-  faults = checker.check(frame)
+  faults = checker.check(frame, line_number)
   if faults.format is none and faults.counter is none and faults.timing is none { return }
 
   var place = "frame {checker.frames}, line {line_number}"
@@ -136,6 +154,34 @@ fn check_frame(edit checker: Checker, line_number: Int, frame: Frame?, edit text
   if faults.format is some(fault) { text.add("{place}: {describe_format(fault)}\n") }
   if faults.counter is some(fault) { text.add("{place}: {describe_counter(fault)}\n") }
   if faults.timing is some(fault) { text.add("{place}: {describe_timing(fault)}\n") }
+}
+
+fn list_silences(checker: Checker, summary: Summary) -> Text {
+  proved require frame_rules.is_tally_of(summary, checker.schema, checker.checked)
+  claim result
+    == fault_list.for_silences(checker.schema.senders, checker.checked, checker.line_numbers)
+
+  var text = ""
+  for at, sender in summary.senders {
+    text.add(silence_line(checker, at, sender.name, :first))
+    text.add(silence_line(checker, at, sender.name, :last))
+  }
+
+  text
+}
+
+fn silence_line(checker: Checker, at: Size, sender: Str, edge: Edge) -> Text {
+  proved require at < checker.schema.senders.size and checker.schema.senders[at].name == sender
+  claim result == fault_list.silence_entry(
+    checker.schema.senders[at],
+    checker.checked,
+    checker.line_numbers,
+    edge,
+  )
+
+  Silence { place, micros } = checker.silence(at, edge) else return ""
+  "frame {place.frame_number}, line {place.line_number}, time {place.time}, {sender}: "
+    + "silent for the {edge.name} {in_seconds(micros)}\n"
 }
 
 fn describe_format(fault: FormatFault) -> Text {
@@ -180,18 +226,23 @@ pub fn verdict(summary: Summary) -> Text {
   spec has_faults = summary.total.ok < summary.total.counted()
   spec all_were_heard = summary.total.counted() != 0
     and every sender in summary.senders { sender.tally.counted() != 0 }
-  claim result.starts_with("conforms") == (all_were_heard and not has_faults)
+  claim result.starts_with("conforms")
+    == (all_were_heard and not has_faults and summary.total.silences <= 0)
 
   frames = summary.total.frames()
-  counted = frames.with_noun("frame", "frames")
+  (counted, also) = (frames.with_noun("frame", "frames"), and_silences(summary.total))
   silent = summary.senders.count(sender => sender.tally.frames() == 0)
   if frames == 0 { return "the log has no frames" }
   if summary.total.ok < frames {
-    return "faults in {(frames - summary.total.ok).with_commas()} of {counted}"
+    return "faults in {(frames - summary.total.ok).with_commas()} of {counted}{also}"
   }
 
   if silent > 0 {
-    return "no faults in {counted}, but {silent.with_noun("sender", "senders")} sent nothing"
+    return "no faults in {counted}, but {silent.with_noun("sender", "senders")} sent nothing{also}"
+  }
+
+  if summary.total.silences > 0 {
+    return "no faults in {counted}, but {summary.total.silences.with_noun("silence", "silences")}"
   }
 
   "conforms, with no faults in {counted}"
@@ -224,7 +275,11 @@ fn in_words(tally: Tally) -> Text {
     .filter(((count, _)) => count > 0)
     .map(((count, words)) => "{count.with_commas()} {words}")
   dropped = if tally.dropped > 0 { ", and {tally.dropped.with_commas()} dropped" } else { "" }
-  "{tally.frames().with_noun("frame", "frames")} ({listed.join(", ")}){dropped}"
+  "{tally.frames().with_noun("frame", "frames")} ({listed.join(", ")}){dropped}{and_silences(tally)}"
+}
+
+fn and_silences(tally: Tally) -> Text {
+  if tally.silences > 0 { ", and {tally.silences.with_noun("silence", "silences")}" } else { "" }
 }
 
 fn from_no_sender(total: Tally) -> Tally {
@@ -248,7 +303,7 @@ fn tally_table(summary: Summary, is_timed: Bool) -> Text {
 
 const column_titles: List<Text> = [
   "sender", "frames", "ok", "unreadable", "unknown", "length", "checksum", "replay", "stuck",
-  "after-gap", "dropped", "early", "late",
+  "after-gap", "dropped", "early", "late", "silences",
 ]
 
 const untimed_column_count = 11  // The rest are left out under a schema with no period.
@@ -266,6 +321,7 @@ fn tally_row(name: Str, tally: Tally) -> List<Text> {
     early,
     late,
     dropped,
+    silences,
   } = tally
 
   counts = [
@@ -281,6 +337,7 @@ fn tally_row(name: Str, tally: Tally) -> List<Text> {
     dropped,
     early,
     late,
+    silences,
   ]
   ["{name}"] + counts.map(count => "{count}")
 }

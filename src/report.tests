@@ -261,14 +261,84 @@ test "the clock may jump from one end of its range to the other, and back" {
 }
 
 test "under a schema with a period, the tally has the counts of timing too" {
-  tally = Tally { ok: 1, dropped: 2, early: 3, late: 4 }
+  tally = Tally { ok: 1, dropped: 2, early: 3, late: 4, silences: 5 }
   summary = Summary { total: tally, senders: [SenderTally { name: "brake", tally }] }
   expect tally_table(summary, is_timed: true).lines().map(line => line.words().list().join(" "))
     == [
-      "sender frames ok unreadable unknown length checksum replay stuck after-gap dropped early late",
-      "brake 8 1 0 0 0 0 0 0 0 2 3 4",
-      "(other) 0 0 0 0 0 0 0 0 0 0 0 0",
-      "(total) 8 1 0 0 0 0 0 0 0 2 3 4",
+      "sender frames ok unreadable unknown length checksum replay stuck after-gap dropped early late silences",
+      "brake 8 1 0 0 0 0 0 0 0 2 3 4 5",
+      "(other) 0 0 0 0 0 0 0 0 0 0 0 0 0",
+      "(total) 8 1 0 0 0 0 0 0 0 2 3 4 5",
     ]
-  expect sender_lines(summary) == "brake: 8 frames (1 ok, 3 early, 4 late), and 2 dropped\n"
+  expect sender_lines(summary)
+    == "brake: 8 frames (1 ok, 3 early, 4 late), and 2 dropped, and 5 silences\n"
+}
+
+test "a sender that starts late or dies early is silent, though all of its frames are ok" {
+  log = message(0, "0", sender: "horn") + messages(50, 51) + message(1, "3600", sender: "horn")
+  (text, summary) = written([brake, horn], log)
+  expect text.starts_with("""
+    frame 2, line 2, time 0.50, brake: silent for the first 0.500000 s
+    frame 3, line 3, time 0.51, brake: silent for the last 3599.490000 s
+
+    Tally
+    """)
+  expect summary.total == Tally { ok: 4, silences: 2 }
+  expect verdict(summary) == "no faults in 4 frames, but 2 silences"
+  expect sender_lines(summary) == "brake: 2 frames (2 ok), and 2 silences\nhorn: 2 frames (2 ok)\n"
+}
+
+test "a silence is longer than the period plus the tolerance, by a microsecond or more" {
+  log = message(0, "0.000001", sender: "horn")
+    + message(0, "0.011001")
+    + message(1, "0.022001", sender: "horn")
+  text = written([brake, horn], log).0
+  expect text.starts_with("none\n") and text.ends_with("conforms, with no faults in 3 frames\n")
+  expect listed([brake, horn], log.replace("0.000001", "0"))
+    == ["frame 2, line 2, time 0.011001, brake: silent for the first 0.011001 s"]
+  expect listed([brake, horn], log.replace("0.022001", "0.022002"))
+    == ["frame 2, line 2, time 0.011001, brake: silent for the last 0.011001 s"]
+}
+
+test "silences come last, in the schema's order, and any readable frame starts or ends the log" {
+  (steer, absent) = (Sender { ..brake, name: "steer" }, Sender { ..brake, name: "absent" })
+  log = """
+    # rig 4
+    0 brake ???
+    1 stranger 00
+    2 brake
+    3 steer 0000ff
+
+    4 steer 0000ff
+    6 stranger 00
+    1000000000000 brake 0000ff
+    """
+  expect listed([steer, absent, brake], log) == [
+    "frame 1, line 2: unreadable",
+    "frame 2, line 3, time 1, stranger: unknown sender",
+    "frame 3, line 4, time 2, brake: wrong length, 0 bytes instead of 3",
+    "frame 5, line 7, time 4, steer: replay",
+    "frame 6, line 8, time 6, stranger: unknown sender",
+    "frame 7, line 9: unreadable",
+    "frame 4, line 5, time 3, steer: silent for the first 2.000000 s",
+    "frame 5, line 7, time 4, steer: silent for the last 2.000000 s",
+    "frame 3, line 4, time 2, brake: silent for the first 1.000000 s",
+    "frame 3, line 4, time 2, brake: silent for the last 4.000000 s",
+  ]
+  expect verdict(written([steer, absent, brake], log).1)
+    == "faults in 6 of 7 frames, and 4 silences"
+}
+
+test "a sender with a period that sent nothing has no silences" {
+  log = message(0, sender: "horn") + message(1, "60", sender: "horn")
+  expect verdict(written([brake, horn], log).1)
+    == "no faults in 2 frames, but 1 sender sent nothing"
+  expect verdict(
+    written([brake, horn, Sender { ..brake, name: "steer" }], log + message(0, "60")).1
+  ) == "no faults in 3 frames, but 1 sender sent nothing, and 1 silence"
+}
+
+test "the log's ends are its first and last lines, even if its times are out of order" {
+  log = message(0, "9", sender: "horn") + messages(0, 1) + message(1, "0", sender: "horn")
+  expect verdict(written([brake, horn], log).1) == "conforms, with no faults in 4 frames"
 }

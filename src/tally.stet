@@ -27,7 +27,8 @@ pub data Tally {
   after_gap: Int = 0,
   early: Int = 0,
   late: Int = 0,
-  dropped: Int = 0,  // These frames aren't in the log, so they're no part of `frames()`.
+  dropped: Int = 0,   // These frames aren't in the log, so they're no part of `frames()`.
+  silences: Int = 0,  // Nor are these, which are at the start or the end of the log.
 }
 
 pub Tally is Json
@@ -62,6 +63,7 @@ pub spec fn Tally.counted(self) -> Int {
   ].sum()
 }
 
+// The counts that a frame can add to, which is all of them but `silences`.
 pub spec type Column =
   | ok
   | unreadable
@@ -154,7 +156,7 @@ pub Summary is Json
 // A frame that's unreadable or from an unknown sender is in no sender's tally. In each other
 // column, the total is the sum of the senders'.
 pub spec fn Summary.adds_up(self) -> Bool {
-  every column: Column {
+  @senders.sum(it => it.tally.silences) == @total.silences and every column: Column {
     @senders.sum(it => it.tally.in_column(column))
       == if column is :unreadable | :unknown_sender { 0 } else { @total.in_column(column) }
   }
