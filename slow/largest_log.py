@@ -1,5 +1,5 @@
 #!/usr/bin/env python3
-"""Checks the largest log allowed: once where it conforms, and once where every frame is a fault.
+"""Checks the largest log allowed: where it conforms, where every frame is a fault, and with periods.
 
 Run it in an empty folder that has 6 GB free, with the built server in PROGRAM and a port in PORT.
 """
@@ -31,3 +31,13 @@ with Service() as service:
     shown = service.mailed(runs + "/" + service.call("POST", runs, {"schema": 2})["run"], 1800)
     assert shown["tally"]["total"]["wrong_length"] == frames and shown["mail"] == "sent_without_report"
     print(f"They were all reported as faults in {time.monotonic() - began:.0f} s")
+
+    # The log's times start again with each block, so with the right period those frames are early.
+    for period_ms, early in [(10, len(names) * (repeats - 1)), (1000, frames - len(names))]:
+        senders = [layout(name, 8) | {"period_ms": period_ms} for name in names]
+        version = service.call("POST", service.team + "/schemas", {"senders": senders})["version"]
+        began = time.monotonic()
+        shown = service.mailed(runs + "/" + service.call("POST", runs, {"schema": version})["run"], 1800)
+        counts = {name: count for name, count in shown["tally"]["total"].items() if count}
+        assert counts == {"ok": frames - early, "early": early}, counts
+        print(f"With periods, {early:,} were reported as early in {time.monotonic() - began:.0f} s")
