@@ -40,6 +40,7 @@ pub type Checker {
   claim every name: Text {
     @positions.get(name) == @schema.senders.find_where(it => it.name == name)
   }
+  claim every at, controller in @controllers { @positions.get(controller.layout.name) == some(at) }
   claim every at, controller in @controllers {
     controller.layout == @schema.senders[at]
       and controller.history.earlier == frame_rules.followed(controller.layout, @checked)
@@ -54,48 +55,8 @@ pub type Checker {
   claim @times.first == frame_rules.time_at(@checked, :first, only: none)
   claim @times.last == frame_rules.time_at(@checked, :last, only: none)
   claim every controller in @controllers {
-    if controller.layout.period_ms is not none {
-      are_ends_of(controller.heard, controller.layout.name, @checked, @line_numbers)
-    }
+    silences.are_ends_of(controller.heard, controller.layout, @checked, @line_numbers)
   }
-
-spec fn are_ends_of(
-  heard: Ends<Place>,
-  sender: Str,
-  frames: [Frame?],
-  line_numbers: [Int],
-) -> Bool {
-  is_place_of(
-    heard.first,
-    frame_rules.index_at(frames, :first, only: sender),
-    sender,
-    frames,
-    line_numbers,
-  )
-    and is_place_of(
-      heard.last,
-      frame_rules.index_at(frames, :last, only: sender),
-      sender,
-      frames,
-      line_numbers,
-    )
-}
-
-pub spec fn is_place_of(
-  place: Place?,
-  index: Int?,
-  sender: Str,
-  frames: [Frame?],
-  line_numbers: [Int],
-) -> Bool {
-  (some(found), some(at)) = (place, index) else return place is none and index is none
-  found.frame_number == at + 1
-    and line_numbers.get(at) == some(found.line_number)
-    and frames.get(at) is some(some(frame))
-    and frame.sender == sender
-    and frame.time == found.time
-    and frame.micros == found.micros
-}
 
 pub fn Checker.new(schema: Schema) -> Checker {
   claim result.frames == 0 and result.schema == schema and result.checked.size == 0
@@ -114,15 +75,42 @@ pub fn Checker.check(edit self, frame: Frame?, line_number: Int) -> Faults {
   claim @checked == old @checked + [frame] and @schema == old @schema
   claim @line_numbers == old @line_numbers + [line_number]
 
+  proof silences.times_follow(@checked, frame)
+  prove every controller in @controllers {
+    if frame?.sender != some(controller.layout.name[..]) {
+      silences.are_ends_of(
+        controller.heard,
+        controller.layout,
+        @checked + [frame],
+        @line_numbers + [line_number],
+      )
+    }
+  } by {
+    silences.others_change_no_ends(
+      controller.heard, controller.layout, @checked, @line_numbers, frame, line_number,
+    )
+  }
+
   faults = match frame {
     none => Faults { format: :unreadable }
     some(found) => match @positions.get(found.sender) {
       none => Faults { format: :unknown_sender }
       some(at) => {
-        @controllers[at].hear(found, @frames + 1, line_number)
+        @controllers[at].hear(found, @frames + 1, line_number, @checked, @line_numbers)
         @controllers[at].check(found)
       }
     }
+  }
+
+  prove every controller in @controllers {
+    silences.are_ends_of(
+      controller.heard,
+      controller.layout,
+      @checked + [frame],
+      @line_numbers + [line_number],
+    )
+  } by {
+    cases frame?.sender == some(controller.layout.name[..])
   }
 
   if frame is some(found) { @times.see(found.micros) }
@@ -139,13 +127,7 @@ pub fn Checker.silence(self, at: Size, edge: Edge) -> Silence? {
   spec layout = @schema.senders[at]
   claim result?.micros == frame_rules.silence(layout, @checked, edge)
   claim if result is some(found) {
-    is_place_of(
-      found.place,
-      frame_rules.index_at(@checked, edge, only: layout.name),
-      layout.name,
-      @checked,
-      @line_numbers,
-    )
+    silences.is_place_of(found.place, edge, layout.name, @checked, @line_numbers)
   }
 
   @controllers[at].silence(@times, edge)
@@ -168,7 +150,20 @@ pub fn Checker.summary(self) -> Summary {
   Summary { total: Tally { ..@total, silences: senders.sum(it => it.tally.silences) }, senders }
 }
 
-fn Controller.hear(edit self, frame: Frame, frame_number: Int, line_number: Int) {
+fn Controller.hear(
+  edit self,
+  frame: Frame,
+  frame_number: Int,
+  line_number: Int,
+  before: ProofOnly<List<Frame?>>,
+  line_numbers: ProofOnly<List<Int>>,
+) {
+  proved require frame.sender == @layout.name
+    and frame_number == before.size + 1
+    and line_numbers.size == before.size
+  proved require silences.are_ends_of(@heard, @layout, before, line_numbers)
+  claim silences.are_ends_of(@heard, @layout, before + [some(frame)], line_numbers + [line_number])
+
   if @layout.period_ms is none { return }
   @heard.see(Place { frame_number, line_number, time: frame.time, micros: frame.micros })
 }

@@ -21,6 +21,7 @@ import ./privacy
 import ./runs
 import ./state { database }
 import ./teams
+import ./unheard
 import ./versions
 
 // A team's rows can only be read for one of its engineers, or for a job that one of them started.

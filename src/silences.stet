@@ -1,6 +1,8 @@
 // Finds a sender's silences at the start and the end of a log, which no distance between two of its
 // frames would show.
-import ./log_lines { Micros }
+import ./frame_rules
+import ./log_lines { Frame, Micros }
+import ./schema { Sender }
 import ./timing { Pace }
 
 pub type Edge = first | last
@@ -32,4 +34,57 @@ pub fn find(pace: Pace, sender: Ends<Place>, log: Ends<Micros>, edge: Edge) -> S
   }
 
   if silence.micros > pace.period + pace.tolerance { silence } else { none }
+}
+
+// Whether these are the places of the sender's first and last frames, if it has a period.
+pub spec fn are_ends_of(
+  heard: Ends<Place>,
+  layout: Sender,
+  frames: [Frame?],
+  line_numbers: [Int],
+) -> Bool {
+  opaque
+
+  layout.period_ms is none
+    or is_place_of(heard.first, :first, layout.name, frames, line_numbers)
+      and is_place_of(heard.last, :last, layout.name, frames, line_numbers)
+}
+
+pub spec fn is_place_of(
+  place: Place?,
+  edge: Edge,
+  sender: Str,
+  frames: [Frame?],
+  line_numbers: [Int],
+) -> Bool {
+  at = frame_rules.index_at(frames, edge, only: sender) else return place is none
+  (some(found), some(frame)) = (place, frames[at]) else return false
+  found.frame_number == at + 1
+    and line_numbers.get(at) == some(found.line_number)
+    and frame.sender == sender
+    and frame.time == found.time
+    and frame.micros == found.micros
+}
+
+pub proof fn others_change_no_ends(
+  heard: Ends<Place>,
+  layout: Sender,
+  frames: [Frame?],
+  line_numbers: [Int],
+  next: Frame?,
+  line_number: Int,
+) {
+  require are_ends_of(heard, layout, frames, line_numbers)
+  claim if next?.sender != some(layout.name[..]) {
+    are_ends_of(heard, layout, frames + [next], line_numbers + [line_number])
+  }
+}
+
+pub proof fn times_follow(frames: [Frame?], next: Frame?) {
+  spec (first, last) = (
+    frame_rules.time_at(frames, :first, only: none),
+    frame_rules.time_at(frames, :last, only: none),
+  )
+  claim frame_rules.time_at(frames + [next], :first, only: none) == (first else next?.micros)
+  claim frame_rules.time_at(frames + [next], :last, only: none) == (next?.micros else last)
 }

@@ -1,0 +1,91 @@
+// Proves that a log never conforms if a sender with a period goes unheard for too long. It's worded
+// without the rules for timing and silence, so that a mistake there can't hide. None of this runs.
+import ./frame_rules
+import ./log_lines { Frame }
+import ./report
+import ./schema { Schema, Sender }
+import ./tally { Column, Summary }
+
+// The time of each of a sender's frames, in order.
+spec fn times_of(sender: Str, frames: [Frame?]) -> [Int] {
+  if frames.size == 0 { return [] }
+  before = times_of(sender, frames[..frames.size - 1])
+  if frames[frames.size - 1] is some(last) and last.sender == sender {
+    before + [last.micros]
+  } else {
+    before
+  }
+}
+
+// Whether a wait in microseconds is within the sender's period plus its tolerance.
+spec fn may_wait(layout: Sender, wait: Int) -> Bool {
+  period_ms = layout.period_ms else return true
+  wait * 100 <= period_ms * 1000 * (100 + (layout.tolerance_percent else 10))
+}
+
+pub proof fn conforming_log_has_no_long_wait(
+  schema: Schema,
+  frames: [Frame?],
+  summary: Summary,
+  at: Int,
+) {
+  // `Writer.summary` claims both of these.
+  require frame_rules.is_tally_of(summary, schema, frames)
+    and summary.total.counted() == frames.size
+  require 0 <= at < schema.senders.size
+
+  spec layout = schema.senders[at]
+  spec times = times_of(layout.name, frames)
+  claim if report.verdict(summary).starts_with("conforms") {
+    times.size > 0
+      and (frames.first() is some(some(start)) and may_wait(layout, times[0] - start.micros))
+      and (every i in 1..times.size { may_wait(layout, times[i] - times[i - 1]) })
+      and (frames.last() is some(some(end))
+        and may_wait(layout, end.micros - times[times.size - 1]))
+  }
+
+  if report.verdict(summary).starts_with("conforms") {
+    prove summary.total.in_column(:ok) == frames.size by { ok_is_at_most_all(schema, frames) }
+    ends_of_ok_frames(schema, frames, layout.name)
+    waits_between_ok_frames(schema, frames, at)
+    if times.size == 0 { unheard_has_no_tally(schema, frames, layout.name) }
+  }
+}
+
+proof fn ok_is_at_most_all(schema: Schema, frames: [Frame?]) {
+  claim frame_rules.count(schema, frames, :ok, only: none) <= frames.size
+}
+
+proof fn unheard_has_no_tally(schema: Schema, frames: [Frame?], sender: Str) {
+  require times_of(sender, frames).size == 0
+  claim every column: Column { frame_rules.count(schema, frames, column, only: sender) == 0 }
+}
+
+proof fn ends_of_ok_frames(schema: Schema, frames: [Frame?], sender: Str) {
+  require frame_rules.count(schema, frames, :ok, only: none) == frames.size
+  claim every frame in frames { frame is not none }
+  claim frame_rules.index_at(frames, :first, only: none)
+    == if frames.size == 0 { none } else { some(0) }
+  claim frame_rules.time_at(frames, :first, only: sender) == times_of(sender, frames).first()
+  claim frame_rules.time_at(frames, :last, only: sender) == times_of(sender, frames).last()
+
+  if frames.size > 0 {
+    ok_is_at_most_all(schema, frames[..frames.size - 1])
+    ends_of_ok_frames(schema, frames[..frames.size - 1], sender)
+  }
+}
+
+proof fn waits_between_ok_frames(schema: Schema, frames: [Frame?], at: Int) {
+  require frame_rules.count(schema, frames, :ok, only: none) == frames.size
+  require 0 <= at < schema.senders.size
+
+  spec layout = schema.senders[at]
+  spec times = times_of(layout.name, frames)
+  claim frame_rules.followed(layout, frames).last()?.time == times.last()
+  claim every i in 1..times.size { may_wait(layout, times[i] - times[i - 1]) }
+
+  if frames.size > 0 {
+    ok_is_at_most_all(schema, frames[..frames.size - 1])
+    waits_between_ok_frames(schema, frames[..frames.size - 1], at)
+  }
+}
