@@ -45,7 +45,6 @@ pub proof fn conforming_log_has_no_long_wait(
   }
 
   if report.verdict(summary).starts_with("conforms") {
-    prove summary.total.in_column(:ok) == frames.size by { ok_is_at_most_all(schema, frames) }
     ends_of_ok_frames(schema, frames, layout.name)
     waits_between_ok_frames(schema, frames, at)
     if times.size == 0 { unheard_has_no_tally(schema, frames, layout.name) }
@@ -69,10 +68,7 @@ proof fn ends_of_ok_frames(schema: Schema, frames: [Frame?], sender: Str) {
   claim frame_rules.time_at(frames, :first, only: sender) == times_of(sender, frames).first()
   claim frame_rules.time_at(frames, :last, only: sender) == times_of(sender, frames).last()
 
-  if frames.size > 0 {
-    ok_is_at_most_all(schema, frames[..frames.size - 1])
-    ends_of_ok_frames(schema, frames[..frames.size - 1], sender)
-  }
+  if frames.size > 0 { ends_of_ok_frames(schema, frames[..frames.size - 1], sender) }
 }
 
 proof fn waits_between_ok_frames(schema: Schema, frames: [Frame?], at: Int) {
