@@ -73,3 +73,12 @@ with Service() as service:
     run = service.upload(random.Random(2).randbytes(1_000_000), schema=2)
     assert service.mailed(run)["mail"] == "sent_without_report"
     assert run + "/report" in service.relay.next_mail().get_content()
+
+    # The largest schema with periods, where every sender is silent at both ends.
+    timed = [sender | {"period_ms": 60_000, "tolerance_percent": 100} for sender in schema["senders"]]
+    service.call("POST", service.team + "/schemas", {"senders": timed})
+    times = [0] + [121] * len(names) + [242]
+    lines = [line(time, name, 0, bytes(6)) for time, name in zip(times, ["horn", *names, "horn"])]
+    run = service.upload(b"".join(lines), schema=3)
+    assert service.mailed(run)["result"] == "faults in 2 of 258 frames, and 512 silences"
+    assert attachment(service.relay.next_mail())[1].count(b" 121.000000 s\n") == 512
