@@ -37,6 +37,7 @@ None.
 
 ### Timing and silence, for a sender with a period
 - A frame is due at a distance of one period for each step, or one period if its counter is stuck. If it misses by more than the tolerance, it's early or late by the whole of the miss.
+- A schema is shown as it was published, so a tolerance that was left out isn't shown. A null period or tolerance gets 400.
 - Replays, and frames with no counter or no earlier one, aren't timed.
 - The log starts and ends at the times of its first and last readable frames, whoever sent them, even if a frame between them has an earlier or a later time.
 - A sender's first frame is listed with a silence if it's more than period plus tolerance after the start, and its last if it's that long before the end. Either may be a replay or a damaged frame. A sender that sent nothing has no silences.
@@ -57,4 +58,4 @@ None.
 - Anyone who can reach the service and confirm an address can sign up and start a team. There's no way to reset a password or to delete an account or a team.
 - A team's engineers all have the same rights, and the last one can't leave. They can add anyone who has signed up, without asking them, which also shows whether an address has an account.
 - An engineer can start 20 teams. A team can have 200 engineers, 1,000 schema versions and 10,000 runs.
-- The limits are for each team, and not for each account, so one engineer's teams can take all four workers or fill the server's memory, where runs are kept. Every team's uploads then get 507, and so may deleting a log with thousands of runs, until `STET_MEMORY` is raised.
+- The limits are for each team, and not for each account, so one engineer's teams can take all four workers or fill the server's memory, where runs are kept. Every team's uploads then get 507, and so may deleting a log with thousands of runs, until `STET_MEMORY` is raised. With 256 senders, deleting a log that has nearly 10,000 runs can also get 422, for taking too long.

@@ -1,8 +1,11 @@
 # Bus Log Conformance Mailer
 
 An HTTP service that checks a vehicle bus log against a team's frame schema, in the background. It
-checks each frame's length, checksum and rolling counter, and mails the engineer a summary with the
-full report attached. Logs are kept, so that they can be run again against a newer schema.
+checks each frame's length, checksum, rolling counter and timing, and mails the engineer a summary with
+the full report attached. Logs are kept, so that they can be run again against a newer schema.
+
+**It's for a network of trusted colleagues.** Anyone who can reach it can sign up, and its limits are for
+each team, so one account can slow it down or fill its memory for everyone.
 
 ## Running it
 
@@ -18,6 +21,8 @@ full report attached. Logs are kept, so that they can be run again against a new
 | `MAX_ATTACHMENT_BYTES` | The largest compressed report to attach, by default 15,000,000 |
 | `TEAM_QUOTA_BYTES` | A team's room for logs, and again for reports, by default 100 GiB |
 | `HOST`, `PORT`, `DATA` | Where it listens and keeps its data, by default 127.0.0.1, 8080 and data/ |
+
+Data from before schemas had periods still opens. Going back to that version takes a backup.
 
 ## Using it
 
@@ -46,8 +51,18 @@ It has a line for each fault, and then a tally for each sender:
 positions of its `checksum_byte` and `counter_byte`, counted from 0. The counter is the low half of its
 byte, unless `counter_nibble` is `"high"`. The checksum covers all of the frame's other bytes.
 
+**A period** has a sender's timing checked too. Give it a `period_ms` from 1 to 60,000, and if you like a
+`tolerance_percent` of that, from 0 to 100 and by default 10. The clock then counts gaps of a lap or more,
+up to a day. The tally counts frames that are `early` or `late`, and `silences` at the log's start and end.
+NOTES.md has the exact rules.
+
+    frame 21, line 21, time 0.60, brake: 40 frames dropped after counter 3
+    frame 22, line 22, time 0.614, brake: late by 0.004000 s
+    frame 22, line 22, time 0.614, brake: silent for the last 3599.386000 s
+
 **A log** is text, of up to 4 GiB. Each line has a frame's time in seconds, its sender's name and its
-bytes in hex. Blank lines and lines that start with `#` are skipped.
+bytes in hex. Blank lines and lines that start with `#` are skipped. Under a schema with any period, times
+are read to the microsecond, and have to be under 10^12 seconds.
 
 | Route | What it does |
 |-|-|
@@ -63,30 +78,62 @@ bytes in hex. Blank lines and lines that start with `#` are skipped.
 Teams, logs and runs are listed in pages: pass a reply's `next` as `?from=`. A write that's sent again
 with the same `idempotency-key` header is only done once.
 
+## Limits of the replay rule
+
+A copy of a frame from n counts back has the same counter as a gap of 16−n steps, and a sender whose data
+doesn't change repeats every frame on each lap. So an older copy is only called a replay if the sender's
+data has moved on since, and some replays and gaps are taken for each other.
+
+**Without a period:**
+
+- A copy from 8 to 14 back, or a nearer one if the data hasn't moved on, is reported as drops. So a replay
+  of the last 12 frames is "4 frames dropped".
+- A replay of the last 16 or 32 frames is no fault, and nor is losing that many. The log can "conform".
+- A gap of 9 or more steps is reported as replays if the data changed just before it and then changed
+  back, or if it goes round with the counter and the latest counter hasn't come twice. If such a "replay"
+  has the counter 15, the 0 after it is judged by an earlier frame, and can show a fault.
+
+**With a period:**
+
+- A lap of 16 that's replayed on time, in place of the real frames, still can't be seen.
+- A copy from 15 back is the counter's next step, so it's never a replay. It can only be early or late.
+- An older copy is reported as drops if it comes just when its counter is next due, even if the same copy
+  was a replay a moment before, or if the data hasn't moved on.
+- If the frame after a gap of whole laps repeats the one before the gap, it's a replay. The next frame
+  shows the gap, and counts that one as dropped too.
+- Where the clock disagrees with the counter, or after more than a day, whole laps aren't counted, and a
+  gap of 2 to 15 steps can be taken for replays as above.
+
 ## What's proved
 
 **A log's faults and tally,** for any schema and any bytes, however they're cut into chunks.
 src/frame_rules.stet and src/fault_list.stet say exactly what those have to be.
 
 - Every line that isn't blank or a comment is one frame, with the time, sender and bytes that it spells,
-  or else an unreadable one. So is any line over 64 KiB.
+  or else an unreadable one. So is any line over 64 KiB. Under a schema with a period, its time is read
+  exactly to the microsecond, and from 10^12 seconds on it's unreadable.
 - The checksum is the sum of the bytes, modulo 256, inverted. A frame passes the check of its format
   exactly when it has its sender's length and that checksum.
 - A frame's counter is judged by its own sender's earlier frames alone, leaving out replays.
-- A counter that moves on by one from the latest of those, as from 15 to 0, is no fault, and any other
-  move is one.
+- A counter that moves on by one from the latest of those, as from 15 to 0, is no fault, unless the clock
+  shows that whole laps were lost too. Any other move is one.
 - Two payloads are identical exactly when their frames differ in nothing but counter and checksum.
-- A frame with the same counter and payload as its sender's one before is a replay, and never a drop.
-  So is a copy from up to 7 counts back, if the sender's data has moved on (NOTES.md has the exact rule).
-  No other frame is a replay. So an older copy can be reported as drops, and a replay of a whole lap of
-  16 frames isn't reported at all.
-- Any other gap of k steps is k−1 dropped frames. That includes every gap of up to 8 steps, and every gap
-  of a sender whose data never changes. A longer gap of another sender can be taken for a replay.
+- A frame with the same counter and payload as that latest one is a replay, and never a drop.
+- Otherwise, when the clock and the counter agree on a gap of up to a day, every lost frame is counted,
+  whatever the data.
+- Otherwise a copy from up to 7 counts back, or 14 with a period, is a replay if the sender's data has moved
+  on (NOTES.md has the exact rule). No other frame is a replay.
+- Any other gap of k steps is k−1 dropped frames. That includes every gap of a sender whose data never
+  changes, short of a lap, and with no period every gap of up to 8 steps.
+- A frame is early or late, and a sender is silent, exactly when NOTES.md says so, and by just that much.
+- A log never conforms if a sender with a period goes unheard for longer than its period plus tolerance:
+  after the log's first frame, between two of its own, or before the log's last (src/unheard.stet).
 - Every frame in the log is counted exactly once in the total, in the column for its first fault or as
   ok, and likewise for its sender. Each column's total is the sum of the senders', but for the frames
   that are unreadable or from an unknown sender.
-- The report's text lists each fault once, in order, with its own frame and line number, and lists
-  nothing else. The result says "conforms" exactly when the tally has no faults and has every sender.
+- The report's text lists each fault and then each silence once, in order, with its own frame and line
+  number, and lists nothing else. Each silence is counted once for its sender and once in the total.
+- The result says "conforms" exactly when the tally has no faults and no silences, and has every sender.
 
 These proofs stop at the report's writer. Giving it the run's own log and schema version, laying out the
 tally and the result in the report or a mail, printing a checksum in hex, and compressing, storing and
@@ -116,6 +163,7 @@ All of the proofs are about calls that return, and assume that the library's sto
 
 - That valid requests are accepted, and that an accepted upload is kept and its report mailed to the
   right engineer, through crashes and outages.
+- That a period or a tolerance that breaks the schema's rules gets 400.
 - That the summary still comes if the report can't be mailed, and that no mail goes to an engineer who has
   left the team, or about a log that has been deleted.
 - That a run is given up after 6 hours and a mail after 3 days, and that a damaged log gets no report.
@@ -124,7 +172,9 @@ All of the proofs are about calls that return, and assume that the library's sto
   reply takes isn't checked.
 - That another team's run doesn't wait for one team's backlog. It can be slowed by it.
 
-No test uses a real relay with TLS or a login.
+No test uses a real relay with TLS or a login. The compiler checks that older data can still be read, and
+opening it was tried by hand. test/timing_model.py compares reports with a plain model of the rules.
 
-slow/largest_log.py checks a log of 4 GiB, or 135 million frames. On four cores that took 22 s with the
-upload, or 64 s when every frame was a fault, in under 30 MB of memory.
+slow/largest_log.py checks a log of 4 GiB, or 135 million frames. On four cores that took about 30 s,
+or 80 s when every frame was a fault, with periods or without, in under 30 MB of memory. Finished runs are
+kept in memory, and with 256 senders a team's 10,000 take about 550 MB.
