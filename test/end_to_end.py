@@ -68,12 +68,6 @@ with Service() as service:
     name, text = attachment(service.relay.next_mail())
     assert name == "report.txt" and text == gzip.decompress(service.request("GET", run + "/report"))
 
-    # If the relay refuses the attachment, the summary still comes, and says where the report is.
-    service.relay.max_bytes = 10_000
-    run = service.upload(random.Random(2).randbytes(1_000_000), schema=2)
-    assert service.mailed(run)["mail"] == "sent_without_report"
-    assert run + "/report" in service.relay.next_mail().get_content()
-
     # The largest schema with periods, where every sender is silent at both ends.
     timed = [sender | {"period_ms": 60_000, "tolerance_percent": 100} for sender in schema["senders"]]
     service.call("POST", service.team + "/schemas", {"senders": timed})
@@ -82,3 +76,9 @@ with Service() as service:
     run = service.upload(b"".join(lines), schema=3)
     assert service.mailed(run)["result"] == "faults in 2 of 258 frames, and 512 silences"
     assert attachment(service.relay.next_mail())[1].count(b" 121.000000 s\n") == 512
+
+    # If the relay refuses the attachment, the summary still comes, and says where the report is.
+    service.relay.max_bytes = 10_000
+    run = service.upload(random.Random(2).randbytes(1_000_000), schema=2)
+    assert service.mailed(run)["mail"] == "sent_without_report"
+    assert run + "/report" in service.relay.next_mail().get_content()
