@@ -96,7 +96,7 @@ data has moved on since, and some replays and gaps are taken for each other.
 **With a period:**
 
 - A lap of 16 that's replayed on time, in place of the real frames, still can't be seen.
-- A copy from 15 back is the counter's next step, so it's never a replay. It can only be early or late.
+- A copy from 15 back is the counter's next step, so it's never called a replay. Only its time can give it away.
 - An older copy is reported as drops if it comes just when its counter is next due, even if the same copy
   was a replay a moment before, or if the data hasn't moved on.
 - If the frame after a gap of whole laps repeats the one before the gap, it's a replay. The next frame
