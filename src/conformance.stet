@@ -188,23 +188,25 @@ fn Controller.check(edit self, frame: Frame) -> Faults {
 
   var faults = Faults { format: format_fault(@layout, frame.bytes) }
   if @layout.counter_in(frame.bytes) is some(counter) {
-    distance = @history.distance_to(frame.micros)
+    previous = @history.latest_time
     faults.counter = @history.follow(counter, @layout.payload_of(frame.bytes), frame.micros)
-    faults.timing = timing_fault(@history.pace, distance, faults.counter)
+    if @history.pace is some(pace) and previous is some(time) {
+      faults.timing = timing_fault(pace, frame.micros - time, faults.counter)
+    }
   }
 
   @tally.add(faults)
   faults
 }
 
-fn timing_fault(pace: Pace?, distance: Int?, counter: CounterFault?) -> TimingFault? {
+fn timing_fault(pace: Pace, distance: Int, counter: CounterFault?) -> TimingFault? {
   periods = match counter {
     none | some(:stuck) => 1
     some(:gap(_, dropped)) => dropped + 1
     some(:replay) => return none
   }
 
-  (try pace).fault_in(try distance, periods)
+  pace.fault_in(distance, periods)
 }
 
 // In a frame of the wrong length, there's no telling which byte was meant as the checksum.

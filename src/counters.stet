@@ -167,11 +167,8 @@ fn History.fault_in(self, counter: Counter, payload: [u8], time: Micros) -> Coun
 }
 
 fn History.steps_by_clock(self, time: Micros) -> Int? {
-  (try @pace).steps_in(try @distance_to(time))
+  (try @pace).steps_in(time - try @latest_time)
 }
-
-// How long after the frame that its counter is judged against a frame at this time would be.
-pub fn History.distance_to(self, time: Micros) -> Int? { time - try @latest_time }
 
 // A sender whose data is steady, or goes round in a cycle, sends the same frames on each lap of its
 // counter. So a match with an older frame only shows a replay if the sender's data has moved on.

@@ -77,9 +77,8 @@ pub fn Sender.checksum_for(self, frame: [u8]) -> u8 {
   require frame.size == @length
   claim result == 255 - (frame[..@checksum_byte].sum() + frame[@checksum_byte + 1..].sum()) % 256
 
-  var others = copy frame
-  others[@checksum_byte] = 0
-  checksum(others)
+  // The sum is inverted, so adding a byte to the result takes it out of the sum.
+  checksum(frame) +% frame[@checksum_byte]
 }
 
 // Returns none if the frame is too short to have a counter.
