@@ -1,7 +1,12 @@
 # Notes
 
 ## Open questions
-None.
+1. Should an `ignore` entry that fits one of the schema's own senders, as `*` does, switch off its checks?
+   The ticket is about other people's senders, and ignoring ours would hide the drops and replays of
+   rules 3 and 4. So the schema is accepted, and its own senders are still checked.
+2. Should ignored frames count as the log's start and end? They do, since otherwise a log would conform
+   though our senders died an hour before the rest of the bus, against rule 9. So a tester that's heard
+   well before our senders start, or after they stop, gives them silences, which filtering by hand didn't.
 
 ## Rules that must always hold
 1. A frame's checksum is its other bytes added up one by one, modulo 256, and inverted.
@@ -17,6 +22,8 @@ None.
    at the start, in the middle or at the end.
 10. When the clock and the counter agree on a gap, every lost frame is counted, whatever the data, unless
     the frame repeats the one before the gap. They can only agree on a gap of up to a day.
+11. An ignored frame is never reported as a fault.
+12. With no `ignore` list, or an empty one, reports and mails are exactly as they were before there were lists.
 
 ## Other rules
 ### Frames
@@ -24,6 +31,11 @@ None.
 - A frame's payload is all of it but its counter and its checksum.
 - A frame of the wrong length doesn't have its checksum checked. If it's too short to have a counter, the next frame shows a gap.
 - Times are read exactly to the microsecond, dropping later digits. Under a schema with any period, a frame whose time is 10^12 seconds or more is unreadable, whoever sent it.
+
+### Ignored frames
+- A frame is ignored if it's readable, its sender isn't in the schema, and an entry of the schema's `ignore` list fits that sender's name.
+- A run always shows `ignored`, in each sender's tally too, where it's 0. A report only has that column, as its last, if the list has an entry.
+- The result's number of frames includes the ignored ones. If there are any, it ends with their count, whatever else it says.
 
 ### Counters
 - A sender's first frame may have any counter.
@@ -39,7 +51,7 @@ None.
 - A frame is due at a distance of one period for each step, or one period if its counter is stuck. If it misses by more than the tolerance, it's early or late by the whole of the miss.
 - A schema is shown as it was published, so a tolerance that was left out isn't shown. A null period or tolerance gets 400.
 - Replays, and frames with no counter or no earlier one, aren't timed.
-- The log starts and ends at the times of its first and last readable frames, whoever sent them, even if a frame between them has an earlier or a later time.
+- The log starts and ends at the times of its first and last readable frames, whoever sent them, ignored or not, even if a frame between them has an earlier or a later time.
 - A sender's first frame is listed with a silence if it's more than period plus tolerance after the start, and its last if it's that long before the end. Either may be a replay or a damaged frame. A sender that sent nothing has no silences.
 
 ### Reports
