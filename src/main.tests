@@ -200,6 +200,52 @@ test "a sender may have a period, and with it a tolerance" with scenarios {
   })
 }
 
+// `list` is the JSON of the schema's `ignore`.
+fn publish_ignoring(by: TestClient, team: Str, list: Str, sender: Str = brake_with("")) -> Reply {
+  by.post("{team}/schemas", `{"senders":[` + sender + `],"ignore":` + list + "}")
+}
+
+test "a schema may list senders to ignore, and is fetched as it was published" with scenarios {
+  with_server(() => {
+    ann = sign_up("ann")
+    team = start_team(ann)
+    refused: List<Text> = [
+      `[""]`,
+      `["a b"]`,
+      `["*x"]`,
+      `["x**"]`,
+      `["x*y"]`,
+      `["**"]`,
+      `["é*"]`,
+      `["tester",null]`,
+      "[7]",
+      json.encode(["x".repeat(65)]),
+      json.encode(["x".repeat(64) + "*"]),
+      json.encode(List.filled_by(257, i => "ecu{i}")),
+      `"tester"`,
+      "null",
+    ]
+    for list in refused { expect publish_ignoring(ann, team, list).status() == 400 }
+    expect ann.get("{team}/schemas").json_at("versions") == "[]"
+
+    accepted: List<Text> = [
+      `["tester","0x7E*","tester"]`,
+      "[]",
+      `["*","brake","a_b-c.d*"]`,
+      json.encode(["x".repeat(64), "x".repeat(63) + "*"]),
+      json.encode(List.filled_by(256, i => "ecu{i}")),
+    ]
+    for list in accepted {
+      published = publish_ignoring(ann, team, list)
+      expect published.json_at("ignore") == list
+      expect ann.get("{team}/schemas/{published.int_at("version")}").json_at("ignore") == list
+    }
+
+    expect ann.get("{team}/schemas/{publish(ann, team).int_at("version")}").body
+      == `{"version":6,"senders":[` + brake_with("") + "]}"
+  })
+}
+
 test "a team has up to 1,000 schema versions, however many are published at once" with scenarios {
   set_time_limit(2m)
   with_server(() => {
@@ -613,7 +659,7 @@ fn set_up_customer(name: Str) -> Customer {
   (owner, colleague, leaver) = (sign_up(name), sign_up("{name}.stays"), sign_up("{name}.leaves"))
   team = start_team(owner)
   timed = brake_with(`,"period_ms":10,"tolerance_percent":5`).replace("brake", name)
-  expect publish_json(owner, team, [timed]).status() == 201
+  expect publish_ignoring(owner, team, json.encode(["{name}.tester"]), timed).status() == 201
   _ = finished(owner, run_path(team, upload(owner, team)))
 
   // The test has the owner repeat the first request to each route, so those mustn't be about the

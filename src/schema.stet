@@ -3,6 +3,7 @@ import json { Json }
 
 pub const max_frame_bytes = 1024
 const max_senders = 256
+const max_ignore_entries = 256
 
 const name_characters =
   ascii_set_where(c => c is 'a'..='z' | 'A'..='Z' | '0'..='9' | '_' | '-' | '.')
@@ -46,8 +47,21 @@ pub type Senders = List<Sender>
   where 1 <= it.size <= max_senders and has_distinct_names(it),
     "must be 1 to 256 senders with different names"
 
-pub data Schema { senders: Senders }
-pub Schema is Json
+// A sender's name, or the start of one and then a `*`, which stands for any ending or none.
+pub type IgnoreEntry = Text
+  where is_ignore_entry(it), "must be a sender's name, or up to 63 of its characters and then a *"
+
+pub type IgnoreList = List<IgnoreEntry>
+  where it.size <= max_ignore_entries, "must have at most 256 entries"
+
+fn is_ignore_entry(entry: [u8]) -> Bool {
+  start = entry.strip_suffix("*") else return is_sender_name(entry)
+  start.size <= 63 and start.all(c => name_characters.has(c))
+}
+
+// A schema is shown as it was published, so an empty list is kept apart from none.
+pub data Schema { senders: Senders, ignore: IgnoreList? = none }
+pub Schema is Json { null_is_none = false }
 
 pub fn Schema.has_periods(self) -> Bool {
   claim result == @is_timed()

@@ -6,7 +6,7 @@ import server/http { Created, Reply, Request, Response, SignedIn }
 import server/private_rows { Private }
 import server/verbs { Verbs }
 import ./access
-import ./schema { Schema, Sender }
+import ./schema { IgnoreList, Schema, Sender }
 import ./state { database, State }
 
 const max_versions = 1000
@@ -21,8 +21,12 @@ pub fn add_routes(edit router: http.Router<Text>) {
   router.read("GET /teams/:team/schemas/:version", show)
 }
 
-pub data VersionView is Json { version: Int, senders: List<Sender> }
+pub data VersionView is Json { version: Int, senders: List<Sender>, ignore: IgnoreList? }
 pub data Versions is Json { versions: List<Int> }
+
+fn view(version: Int, schema: Schema) -> VersionView {
+  VersionView { version, senders: schema.senders, ignore: schema.ignore }
+}
 
 fn publish(caller: SignedIn<Text>, request: Request, team: Str, schema: Schema) -> Response {
   database.write(request, caller, (state, tx) => {
@@ -33,7 +37,7 @@ fn publish(caller: SignedIn<Text>, request: Request, team: Str, schema: Schema) 
     }
 
     state.schemas.insert((team, version), Private(team, schema))
-    Created(VersionView { version, senders: schema.senders }).respond()
+    Created(view(version, schema)).respond()
   })
 }
 
@@ -52,5 +56,5 @@ fn show(caller: SignedIn<Text>, request: Request, team: Str, version: Int) -> Ve
 
 pub fn find_in(state: State, caller: SignedIn<Text>, team: Str, version: Int) -> VersionView {
   schema = access.viewer_for(state, caller, team).open(state.schemas.get((team, version)))
-  VersionView { version, senders: schema.senders }
+  view(version, schema)
 }
