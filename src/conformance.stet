@@ -2,7 +2,7 @@
 import ./counters { CounterFault, History }
 import ./frame_rules
 import ./log_lines { Frame, Micros }
-import ./schema { Schema, Sender }
+import ./schema { fits, IgnoreEntry, Schema, Sender }
 import ./silences { Edge, Ends, Place, Silence }
 import ./tally { Column, Faults, FormatFault, SenderTally, Summary, Tally }
 import ./timing { Pace, pace_of, TimingFault }
@@ -24,18 +24,27 @@ pub type Checker {
   total: Tally = Tally {},
   controllers: List<Controller>,
   positions: Map<Text, Size>,  // where each name is in `controllers`
+  ignore: List<IgnoreEntry>,
 }
   // Each frame is counted once in the total, and once for its sender if it has one.
   claim @frames == @total.counted()
   claim @frames
-    == @controllers.sum(it => it.tally.counted()) + @total.unreadable + @total.unknown_sender
+    == @controllers.sum(it => it.tally.counted())
+      + @total.unreadable
+      + @total.unknown_sender
+      + @total.ignored
   claim every column: Column {
     @controllers.sum(it => it.tally.in_column(column))
-      == if column is :unreadable | :unknown_sender { 0 } else { @total.in_column(column) }
+      == if column is :unreadable | :unknown_sender | :ignored {
+        0
+      } else {
+        @total.in_column(column)
+      }
   }
 
   // All that the checker holds follows from the schema and the frames so far.
   claim @frames == @checked.size and @frames == @line_numbers.size
+  claim @ignore == (@schema.ignore else [])
   claim @controllers.size == @schema.senders.size
   claim every name: Text {
     @positions.get(name) == @schema.senders.find_where(it => it.name == name)
@@ -65,7 +74,7 @@ pub fn Checker.new(schema: Schema) -> Checker {
   for at, sender in schema.senders { positions[sender.name] = at }
   controllers =
     schema.senders.map(layout => Controller { layout, history: History(pace_of(layout)) })
-  Checker { schema: proof_only(schema), controllers, positions }
+  Checker { schema: proof_only(schema), controllers, positions, ignore: schema.ignore else [] }
 }
 
 // Checks and counts the log's next frame, which is none if it couldn't be read.
@@ -94,6 +103,7 @@ pub fn Checker.check(edit self, frame: Frame?, line_number: Int) -> Faults {
   faults = match frame {
     none => Faults { format: :unreadable }
     some(found) => match @positions.get(found.sender) {
+      none if @ignore.any(entry => fits(entry, found.sender)) => Faults { is_ignored: true }
       none => Faults { format: :unknown_sender }
       some(at) => {
         @controllers[at].hear(found, @frames + 1, line_number, @checked, @line_numbers)
@@ -138,6 +148,7 @@ pub fn Checker.summary(self) -> Summary {
   claim result.senders.sum(it => it.tally.counted())
       + result.total.unreadable
       + result.total.unknown_sender
+      + result.total.ignored
     == @frames
   claim result.adds_up()
   claim frame_rules.is_tally_of(result, @schema, @checked)

@@ -5,6 +5,7 @@ const chassis = Schema {
     Sender { name: "brake", length: 3, checksum_byte: 2, counter_byte: 0 },
     Sender { name: "steer", length: 3, checksum_byte: 0, counter_byte: 2, counter_nibble: :high },
   ],
+  ignore: ["tester"],
 }
 
 fn Checker.check_next(edit self, frame: Frame?) -> Faults { @check(frame, @frames + 1) }
@@ -40,6 +41,7 @@ type Event =
   | send_twice(Source, u8)
   | corrupt(Source)
   | stranger
+  | tester
   | noise
 
 fn frame_from(source: Source, count: Int, value: u8) -> Frame {
@@ -54,7 +56,7 @@ fn frame_from(source: Source, count: Int, value: u8) -> Frame {
 
 test "the tally says what happened on the bus" (events: List<Event>) {
   var checker = Checker(chassis), counts = [14, 3], expected = [Tally { ok: 1 }, Tally { ok: 1 }]
-  var strangers = 0, noise = 0
+  var strangers = 0, testers = 0, noise = 0
   for source in Source.all {
     _ = checker.check_next(frame_from(source, counts[Int(source)], 0))
   }
@@ -88,6 +90,10 @@ test "the tally says what happened on the bus" (events: List<Event>) {
         _ = checker.check_next(Frame { time: "0", sender: "horn", bytes: [] })
         strangers += 1
       }
+      :tester => {
+        _ = checker.check_next(Frame { time: "0", sender: "tester", bytes: [] })
+        testers += 1
+      }
       :noise => {
         _ = checker.check_next(none)
         noise += 1
@@ -97,6 +103,8 @@ test "the tally says what happened on the bus" (events: List<Event>) {
 
   Summary { total, senders } = checker.summary()
   expect senders.map(it => it.tally) == expected
-  expect total.unknown_sender == strangers and total.unreadable == noise
+  expect total.unknown_sender == strangers
+    and total.unreadable == noise
+    and total.ignored == testers
   expect total.dropped == expected.sum(it => it.dropped) and total.ok == expected.sum(it => it.ok)
 }

@@ -10,9 +10,21 @@ import ./timing { pace_of, TimingFault }
 // The faults of a frame that comes after `before`. A frame that couldn't be read is none.
 pub spec fn faults_of(schema: Schema, before: [Frame?], frame: Frame?) -> Faults {
   found = frame else return Faults { format: :unreadable }
+  if is_ignored(schema, found.sender) { return Faults { is_ignored: true } }
   at = schema.senders.find_where(it => it.name == found.sender)
     else return Faults { format: :unknown_sender }
   faults_by(schema.senders[at], followed(schema.senders[at], before), found)
+}
+
+// The schema's own senders are checked, whatever its list says.
+pub spec fn is_ignored(schema: Schema, name: Str) -> Bool {
+  (every sender in schema.senders { sender.name != name })
+    and any entry in (schema.ignore else []) { stands_for(entry, name) }
+}
+
+spec fn stands_for(entry: [u8], name: [u8]) -> Bool {
+  if entry.last() != some('*') { return name == entry }
+  name.size >= entry.size - 1 and name[..entry.size - 1] == entry[..entry.size - 1]
 }
 
 pub spec fn faults_by(layout: Sender, earlier: [Sent], frame: Frame) -> Faults {

@@ -468,6 +468,39 @@ test "a silence is in the run, the report and the mail, under a schema with a pe
   })
 }
 
+test "a kept log conforms once its schema ignores the tester" with scenarios {
+  with_server(() => {
+    ann = sign_up("ann")
+    team = team_with_schema(ann)
+    expect publish_ignoring(ann, team, "[]").int_at("version") == 2
+    expect publish_ignoring(ann, team, `["tester"]`).int_at("version") == 3
+    log =
+      "0.00 brake 0000ff\n0.004 tester 02\n0.005 tester 02\n0.01 brake 0101fd\n0.02 brake 0202fb"
+    uploaded = upload(ann, team, log)
+    runs = "{team}/logs/{uploaded.text_at("log")}/runs"
+    for run in [run_path(team, uploaded), run_path(team, ann.post(runs, `{"schema":2}`))] {
+      expect delivery_of(ann, run) == "sent"
+      expect ann.get(run).text_at("result") == "faults in 2 of 5 frames"
+      expect ann.get(run).int_at("tally.total.ignored") == 0
+      expect not unzip(ann.get("{run}/report").bytes()).contains("ignored")
+    }
+
+    kill()
+    start([])
+    since = checkpoint()
+    run = run_path(team, ann.post(runs, `{"schema":3}`))
+    expect delivery_of(ann, run) == "sent"
+    shown = ann.get(run)
+    expect shown.text_at("result") == "conforms, with no faults in 5 frames; 2 frames ignored"
+    expect shown.int_at("tally.total.ok") == 3 and shown.int_at("tally.total.ignored") == 2
+
+    received = last_as_reply(since.outgoing_calls("MAIL"))
+    expect received.header("subject") == "ann.log, schema version 3: {shown.text_at("result")}"
+    expect received.contains("(other): 2 frames (2 ignored)")
+    expect received.contains("Faults\nnone\n") and received.contains("dropped  ignored\n")
+  })
+}
+
 test "a report that's too large to mail is replaced by where to download it" with scenarios {
   with_server(() => {
     kill()

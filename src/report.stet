@@ -15,6 +15,7 @@ pub unique type Writer {
   pub readonly ended_lines: ProofOnly<List<List<u8>>> = proof_only([]),
   pub readonly checker: Checker,
   pub readonly is_timed: Bool,
+  shows_ignored: Bool,
   line_number: Int = 1,
   line: Line,
 }
@@ -43,7 +44,12 @@ pub fn Writer.new(schema: Schema) -> Writer {
   claim result.faults_so_far().size == 0
   claim result.log.size == 0 and result.checker.schema == schema
 
-  Writer { checker: Checker(schema), is_timed: schema.has_periods(), line: Line() }
+  Writer {
+    checker: Checker(schema),
+    is_timed: schema.has_periods(),
+    shows_ignored: schema.has_ignore_entries(),
+    line: Line(),
+  }
 }
 
 pub fn heading(log_name: Str, schema_version: Int) -> Text {
@@ -78,9 +84,10 @@ pub fn Writer.finish(edit self) -> Text {
   proof fault_list.is_empty_when_all_are_ok(@checker.schema, @ended_lines)
   summary = @summary()
   last_faults.add(list_silences(@checker, summary))
-  is_faultless = summary.total.ok == summary.total.frames() and last_faults.is_empty()
+  is_faultless = summary.total.faulty_frames() == 0 and last_faults.is_empty()
   none_found = if is_faultless { "none\n" } else { "" }
-  "{last_faults}{none_found}\nTally\n{tally_table(summary, @is_timed)}\nResult: {verdict(summary)}\n"
+  counts = tally_table(summary, @is_timed, @shows_ignored)
+  "{last_faults}{none_found}\nTally\n{counts}\nResult: {verdict(summary)}\n"
 }
 
 spec fn or_none(list: [u8]) -> [u8] {
@@ -223,20 +230,23 @@ fn in_seconds(micros: Int) -> Text {
 
 // The outcome in a few words. A log only conforms if every sender was heard from.
 pub fn verdict(summary: Summary) -> Text {
-  spec has_faults = summary.total.ok < summary.total.counted()
+  spec has_faults = summary.total.ok + summary.total.ignored < summary.total.counted()
   spec all_were_heard = summary.total.counted() != 0
     and every sender in summary.senders { sender.tally.counted() != 0 }
   claim result.starts_with("conforms")
     == (all_were_heard and not has_faults and summary.total.silences <= 0)
 
-  frames = summary.total.frames()
+  ignored = summary.total.ignored
+  also = if ignored > 0 { "; {ignored.with_noun("frame", "frames")} ignored" } else { "" }
+  outcome_of_checks(summary) + also
+}
+
+fn outcome_of_checks(summary: Summary) -> Text {
+  (frames, faulty) = (summary.total.frames(), summary.total.faulty_frames())
   (counted, also) = (frames.with_noun("frame", "frames"), and_silences(summary.total))
   silent = summary.senders.count(sender => sender.tally.frames() == 0)
   if frames == 0 { return "the log has no frames" }
-  if summary.total.ok < frames {
-    return "faults in {(frames - summary.total.ok).with_commas()} of {counted}{also}"
-  }
-
+  if faulty > 0 { return "faults in {faulty.with_commas()} of {counted}{also}" }
   if silent > 0 {
     return "no faults in {counted}, but {silent.with_noun("sender", "senders")} sent nothing{also}"
   }
@@ -269,6 +279,7 @@ fn in_words(tally: Tally) -> Text {
     (tally.after_gap, "after a gap"),
     (tally.early, "early"),
     (tally.late, "late"),
+    (tally.ignored, "ignored"),
   ]
 
   listed = counts
@@ -283,15 +294,20 @@ fn and_silences(tally: Tally) -> Text {
 }
 
 fn from_no_sender(total: Tally) -> Tally {
-  Tally { unreadable: total.unreadable, unknown_sender: total.unknown_sender }
+  Tally {
+    unreadable: total.unreadable,
+    unknown_sender: total.unknown_sender,
+    ignored: total.ignored,
+  }
 }
 
-fn tally_table(summary: Summary, is_timed: Bool) -> Text {
+fn tally_table(summary: Summary, is_timed: Bool, shows_ignored: Bool) -> Text {
   Summary { total, senders } = summary
   var rows = [column_titles] + senders.map(sender => tally_row(sender.name, sender.tally))
   rows.append([tally_row("(other)", from_no_sender(total)), tally_row("(total)", total)])
-  if not is_timed {
-    for edit row in rows { row.truncate(untimed_column_count) }
+  for edit row in rows {
+    if not shows_ignored { row.truncate(ignored_column) }
+    if not is_timed { row.remove_range(first_timing_column, ignored_column) }
   }
 
   unicode.format_table(rows, List.filled_by(column_titles.size, i => if i == 0 {
@@ -303,10 +319,11 @@ fn tally_table(summary: Summary, is_timed: Bool) -> Text {
 
 const column_titles: List<Text> = [
   "sender", "frames", "ok", "unreadable", "unknown", "length", "checksum", "replay", "stuck",
-  "after-gap", "dropped", "early", "late", "silences",
+  "after-gap", "dropped", "early", "late", "silences", "ignored",
 ]
 
-const untimed_column_count = 11  // The rest are left out under a schema with no period.
+const first_timing_column = 11
+const ignored_column = 14
 
 fn tally_row(name: Str, tally: Tally) -> List<Text> {
   Tally {
@@ -320,6 +337,7 @@ fn tally_row(name: Str, tally: Tally) -> List<Text> {
     after_gap,
     early,
     late,
+    ignored,
     dropped,
     silences,
   } = tally
@@ -338,6 +356,7 @@ fn tally_row(name: Str, tally: Tally) -> List<Text> {
     early,
     late,
     silences,
+    ignored,
   ]
   ["{name}"] + counts.map(count => "{count}")
 }

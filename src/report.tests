@@ -1,4 +1,4 @@
-import ./schema { Sender }
+import ./schema { IgnoreList, Sender }
 import ./tally { SenderTally }
 
 const chassis = Schema {
@@ -82,7 +82,7 @@ test "each count is shown under its own name" {
     senders: [SenderTally { name: "brake", tally }],
   }
 
-  expect tally_table(summary, is_timed: false).lines() == [
+  expect tally_table(summary, is_timed: false, shows_ignored: false).lines() == [
     "sender   frames  ok  unreadable  unknown  length  checksum  replay  stuck  after-gap  dropped",
     "brake        31   1           0        0       4         5       6      7          8        9",
     "(other)       5   0           2        3       0         0       0      0          0        0",
@@ -142,14 +142,17 @@ test "whatever a log holds, each frame is tallied once" (pieces: List<Piece>, si
 const brake = Sender { name: "brake", length: 3, checksum_byte: 2, counter_byte: 0, period_ms: 10 }
 const horn = Sender { ..brake, name: "horn", period_ms: none }
 
-fn written(senders: [Sender], log: Str) -> (Text, Summary) {
-  var writer = Writer(Schema { senders })
+fn written(senders: [Sender], log: Str, ignore: IgnoreList? = none) -> (Text, Summary) {
+  var writer = Writer(Schema { senders, ignore })
   text = writer.add(log) + writer.finish()
   (text, writer.summary())
 }
 
-fn listed(senders: [Sender], log: Str) -> List<Text> {
-  written(senders, log).0.lines().filter(line => line.starts_with("frame ")).map(line => "{line}")
+fn listed(senders: [Sender], log: Str, ignore: IgnoreList? = none) -> List<Text> {
+  written(senders, log, ignore).0
+    .lines()
+    .filter(line => line.starts_with("frame "))
+    .map(line => "{line}")
 }
 
 test "under a schema with any period, a time of 10^12 seconds is unreadable, whoever sent it" {
@@ -263,7 +266,9 @@ test "the clock may jump from one end of its range to the other, and back" {
 test "under a schema with a period, the tally has the counts of timing too" {
   tally = Tally { ok: 1, dropped: 2, early: 3, late: 4, silences: 5 }
   summary = Summary { total: tally, senders: [SenderTally { name: "brake", tally }] }
-  expect tally_table(summary, is_timed: true).lines().map(line => line.words().list().join(" "))
+  expect tally_table(summary, is_timed: true, shows_ignored: false)
+      .lines()
+      .map(line => line.words().list().join(" "))
     == [
       "sender frames ok unreadable unknown length checksum replay stuck after-gap dropped early late silences",
       "brake 8 1 0 0 0 0 0 0 0 2 3 4 5",
@@ -341,4 +346,107 @@ test "a sender with a period that sent nothing has no silences" {
 test "the log's ends are its first and last lines, even if its times are out of order" {
   log = message(0, "9", sender: "horn") + messages(0, 1) + message(1, "0", sender: "horn")
   expect verdict(written([brake, horn], log).1) == "conforms, with no faults in 4 frames"
+}
+
+const untimed_brake = Sender { ..brake, period_ms: none }
+
+const with_tester = """
+  0.00 brake 0000ff
+  0.004 tester 02
+  0.005 tester 02
+  0.01 brake 0101fd
+  0.02 brake 0202fb
+  """
+
+fn result_of(senders: [Sender], log: Str, ignore: IgnoreList?) -> Text {
+  verdict(written(senders, log, ignore).1)
+}
+
+test "an ignored frame is counted, but isn't listed and isn't a fault" {
+  (text, summary) = written([untimed_brake], with_tester, ["tester"])
+  expect text.starts_with("none\n\nTally\n")
+  expect text.ends_with("Result: conforms, with no faults in 5 frames; 2 frames ignored\n")
+  expect summary.total == Tally { ok: 3, ignored: 2 }
+    and summary.senders[0].tally == Tally { ok: 3 }
+  expect sender_lines(summary) == "brake: 3 frames (3 ok)\n(other): 2 frames (2 ignored)\n"
+}
+
+test "the frames after an ignored one keep their frame and line numbers" {
+  sender = each(untimed_brake, brake)
+  log = with_tester.replace("0.02 brake 0202fb", "0.03 brake 0303f9")
+  expect listed([sender], log, ["tester"])
+    == ["frame 5, line 5, time 0.03, brake: 1 frame dropped after counter 1"]
+  expect result_of([sender], log, ["tester"]) == "faults in 1 of 5 frames; 2 frames ignored"
+}
+
+const near_0x7e = "0 brake 0000ff\n0 0x7E 00\n0 0x7E0 00\n0 0x7E8 00\n0 0x7e0 00\n0 10x7E0 00\n"
+
+test "a star stands for any ending or none, and case matters" {
+  expect listed([untimed_brake], near_0x7e, ["0x7E*", "0x7E0"]) == [
+    "frame 5, line 5, time 0, 0x7e0: unknown sender",
+    "frame 6, line 6, time 0, 10x7E0: unknown sender",
+  ]
+  expect result_of([untimed_brake], near_0x7e, ["0x7E*", "0x7E0"])
+    == "faults in 2 of 6 frames; 3 frames ignored"
+  expect sender_lines(written([untimed_brake], near_0x7e, ["0x7E*", "0x7E0"]).1)
+    .ends_with("(other): 5 frames (2 from an unknown sender, 3 ignored)\n")
+  expect result_of([untimed_brake], near_0x7e, ["0x7E0*"])
+    == "faults in 4 of 6 frames; 1 frame ignored"
+}
+
+test "an unreadable line isn't ignored, whatever name is on it, and nor is another stranger" {
+  log = "0.00 brake 0000ff\n0.01 tester zz\n0.02 tester\n0.03 tester2 00\n"
+  expect listed([untimed_brake], log, ["tester"])
+    == ["frame 2, line 2: unreadable", "frame 4, line 4, time 0.03, tester2: unknown sender"]
+  expect result_of([untimed_brake], log, ["tester"]) == "faults in 2 of 4 frames; 1 frame ignored"
+  expect listed([brake], "1000000000000 tester 00", ["tester"]) == ["frame 1, line 1: unreadable"]
+}
+
+test "the schema's own senders are checked, though an entry fits them" {
+  log = with_tester + "\n0.02 brake 0202fb"
+  ignore: IgnoreList = [each("brake", "br*", "*"), "tester"]
+  expect listed([untimed_brake], log, ignore) == ["frame 6, line 6, time 0.02, brake: replay"]
+  expect result_of([untimed_brake], log, ignore) == "faults in 1 of 6 frames; 2 frames ignored"
+}
+
+test "an ignored frame starts or ends the log, so it can't hide a silence" {
+  log = "0 tester 00\n" + messages(50, 51) + "3600 tester 00\n"
+  expect listed([brake], log, ["tester"]) == [
+    "frame 2, line 2, time 0.50, brake: silent for the first 0.500000 s",
+    "frame 3, line 3, time 0.51, brake: silent for the last 3599.490000 s",
+  ]
+  expect result_of([brake], log, ["tester"])
+    == "no faults in 4 frames, but 2 silences; 2 frames ignored"
+  expect result_of([brake], log + "?", ["tester"])
+    == "faults in 1 of 5 frames, and 2 silences; 2 frames ignored"
+}
+
+test "a log of nothing but ignored frames doesn't conform" {
+  expect result_of([brake], "0 tester 00\n".repeat(1000), ["*"])
+    == "no faults in 1,000 frames, but 1 sender sent nothing; 1,000 frames ignored"
+  expect result_of([brake], "", ["*"]) == "the log has no frames"
+}
+
+test "a report's last column is `ignored` if the list has an entry, even one that fits no frame" {
+  expect written([untimed_brake], with_tester, ["tester"]).0.lines()[3..7] == [
+    "sender   frames  ok  unreadable  unknown  length  checksum  replay  stuck  after-gap  dropped  ignored",
+    "brake         3   3           0        0       0         0       0      0          0        0        0",
+    "(other)       2   0           0        0       0         0       0      0          0        0        2",
+    "(total)       5   3           0        0       0         0       0      0          0        0        2",
+  ]
+  expect written([brake], with_tester, ["tester"]).0.lines()[3..7] == [
+    "sender   frames  ok  unreadable  unknown  length  checksum  replay  stuck  after-gap  dropped  early  late  silences  ignored",
+    "brake         3   3           0        0       0         0       0      0          0        0      0     0         0        0",
+    "(other)       2   0           0        0       0         0       0      0          0        0      0     0         0        2",
+    "(total)       5   3           0        0       0         0       0      0          0        0      0     0         0        2",
+  ]
+
+  text = written([untimed_brake], with_tester, ["gateway"]).0
+  expect text.contains("dropped  ignored\n") and text.ends_with("Result: faults in 2 of 5 frames\n")
+}
+
+test "an empty list gives the same report as none" {
+  (senders, log) = ([each(untimed_brake, brake)], each(with_tester, every_fault))
+  expect written(senders, log, []) == written(senders, log)
+  expect not written(senders, log, []).0.contains("ignored")
 }

@@ -63,6 +63,13 @@ fn is_ignore_entry(entry: [u8]) -> Bool {
 pub data Schema { senders: Senders, ignore: IgnoreList? = none }
 pub Schema is Json { null_is_none = false }
 
+pub fn Schema.has_ignore_entries(self) -> Bool { @ignore is some(list) and not list.is_empty() }
+
+pub fn fits(entry: [u8], name: [u8]) -> Bool {
+  start = entry.strip_suffix("*") else return name == entry
+  name.starts_with(start)
+}
+
 pub fn Schema.has_periods(self) -> Bool {
   claim result == @is_timed()
 

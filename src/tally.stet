@@ -9,11 +9,13 @@ pub type FormatFault =
   | wrong_length(found: Int, expected: Int)
   | bad_checksum(found: u8, expected: u8)
 
-// All that's wrong with one frame.
+// All that's wrong with one frame. An ignored one has no faults, but isn't ok, as it wasn't
+// checked.
 pub data Faults {
   format: FormatFault? = none,
   counter: CounterFault? = none,
   timing: TimingFault? = none,
+  is_ignored: Bool = false,
 }
 
 pub data Tally {
@@ -27,6 +29,7 @@ pub data Tally {
   after_gap: Int = 0,
   early: Int = 0,
   late: Int = 0,
+  ignored: Int = 0,
   dropped: Int = 0,   // These frames aren't in the log, so they're no part of `frames()`.
   silences: Int = 0,  // Nor are these, which are at the start or the end of the log.
 }
@@ -46,7 +49,10 @@ pub fn Tally.frames(self) -> Int {
     + @after_gap
     + @early
     + @late
+    + @ignored
 }
+
+pub fn Tally.faulty_frames(self) -> Int { @frames() - @ok - @ignored }
 
 pub spec fn Tally.counted(self) -> Int {
   [
@@ -60,6 +66,7 @@ pub spec fn Tally.counted(self) -> Int {
     @after_gap,
     @early,
     @late,
+    @ignored,
   ].sum()
 }
 
@@ -75,6 +82,7 @@ pub spec type Column =
   | after_gap
   | early
   | late
+  | ignored
   | dropped
 
 pub spec fn Tally.in_column(self, column: Column) -> Int {
@@ -89,6 +97,7 @@ pub spec fn Tally.in_column(self, column: Column) -> Int {
     :after_gap => @after_gap
     :early => @early
     :late => @late
+    :ignored => @ignored
     :dropped => @dropped
   }
 }
@@ -96,8 +105,9 @@ pub spec fn Tally.in_column(self, column: Column) -> Int {
 // What a frame with these faults adds to a column.
 pub spec fn Faults.amount_in(self, column: Column) -> Int {
   is_sound = @format is none
+  is_faultless = is_sound and @counter is none and @timing is none
   match column {
-    :ok => Int(is_sound and @counter is none and @timing is none)
+    :ok => Int(is_faultless and not @is_ignored)
     :unreadable => Int(@format is some(:unreadable))
     :unknown_sender => Int(@format is some(:unknown_sender))
     :wrong_length => Int(@format is some(:wrong_length(_, _)))
@@ -107,6 +117,7 @@ pub spec fn Faults.amount_in(self, column: Column) -> Int {
     :after_gap => Int(is_sound and @counter is some(:gap(_, _)))
     :early => Int(is_sound and @counter is none and @timing is some(:early(_)))
     :late => Int(is_sound and @counter is none and @timing is some(:late(_)))
+    :ignored => Int(is_faultless and @is_ignored)
     :dropped => if @counter is some(:gap(_, dropped)) { dropped } else { 0 }
   }
 }
@@ -115,14 +126,7 @@ pub spec fn Faults.amount_in(self, column: Column) -> Int {
 // timing.
 pub fn Tally.add(edit self, faults: Faults) {
   claim @counted() == (old self).counted() + 1
-  claim @ok
-    == old @ok
-      + if faults.format is none and faults.counter is none and faults.timing is none {
-        1
-      } else {
-        0
-      }
-
+  claim @ok == old @ok + Int(faults == Faults {})
   claim @dropped
     == old @dropped + if faults.counter is some(:gap(_, dropped)) { dropped } else { 0 }
   claim every column: Column {
@@ -140,6 +144,7 @@ pub fn Tally.add(edit self, faults: Faults) {
     (none, none) => match faults.timing {
       some(:early(_)) => @early += 1
       some(:late(_)) => @late += 1
+      none if faults.is_ignored => @ignored += 1
       none => @ok += 1
     }
   }
@@ -153,11 +158,15 @@ pub data SenderTally { name: Text, tally: Tally = Tally {} }
 pub data Summary { total: Tally, senders: List<SenderTally> }
 pub Summary is Json
 
-// A frame that's unreadable or from an unknown sender is in no sender's tally. In each other
-// column, the total is the sum of the senders'.
+// A frame that's unreadable, from an unknown sender or ignored is in no sender's tally. In each
+// other column, the total is the sum of the senders'.
 pub spec fn Summary.adds_up(self) -> Bool {
   @senders.sum(it => it.tally.silences) == @total.silences and every column: Column {
     @senders.sum(it => it.tally.in_column(column))
-      == if column is :unreadable | :unknown_sender { 0 } else { @total.in_column(column) }
+      == if column is :unreadable | :unknown_sender | :ignored {
+        0
+      } else {
+        @total.in_column(column)
+      }
   }
 }

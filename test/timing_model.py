@@ -1,6 +1,7 @@
 #!/usr/bin/env python3
-"""Compares the built server's reports on unruly buses with a plain model of the timing rules."""
+"""Compares the built server's reports on unruly buses with a plain model of the rules."""
 import collections
+import fnmatch
 import gzip
 import math
 import random
@@ -10,7 +11,7 @@ from harness import Service, layout
 
 Frame = collections.namedtuple("Frame", "place time counter data")
 COUNTS = "ok unreadable unknown_sender wrong_length bad_checksum replay stuck_counter after_gap".split()
-COUNTS += "early late dropped silences".split()
+COUNTS += "early late ignored dropped silences".split()
 
 
 def seconds(time):
@@ -61,12 +62,12 @@ def judge(sender, earlier, frame, tally):
     earlier.append(frame)
 
 
-def model(senders, lines):
-    """Returns the report's list of faults, and a tally for each sender."""
+def model(senders, ignore, lines):
+    """Returns the report's list of faults, a tally for each sender, and how many frames are ignored."""
     by_name, is_timed = {it["name"]: it for it in senders}, any("period_ms" in it for it in senders)
     tallies = {name: dict.fromkeys(COUNTS, 0) for name in by_name}
     earlier, heard = collections.defaultdict(list), collections.defaultdict(list)
-    listed, times = [], []
+    listed, times, ignored = [], [], 0
     numbered = [(at + 1, text.split()) for at, text in enumerate(lines) if text]
     for number, (line_number, (written, name, *digits)) in enumerate(numbered, 1):
         time = Fraction(math.floor(Fraction(written) * 10**6), 10**6)
@@ -77,7 +78,10 @@ def model(senders, lines):
         times.append(time)
         place += f", time {written}, {name}"
         if name not in by_name:
-            listed.append(f"{place}: unknown sender")
+            if any(fnmatch.fnmatchcase(name, entry) for entry in ignore):
+                ignored += 1
+            else:
+                listed.append(f"{place}: unknown sender")
             continue
 
         frame, faults = Frame(place, time, body[0] if body else None, body[1:2]), []
@@ -99,7 +103,7 @@ def model(senders, lines):
                 if length > sum(pace_of(sender)):
                     listed.append(f"{frame.place}: silent for the {edge} {seconds(length)} s")
                     tallies[name]["silences"] += 1
-    return listed, tallies
+    return listed, tallies, ignored
 
 
 def unruly_sender(rng, sender):
@@ -134,14 +138,17 @@ with Service() as service:
         turns = [stream for stream in map(collections.deque, streams) for _ in stream]
         lines = [stream.popleft() for stream in rng.sample(turns, len(turns))]
         senders.pop()
+        entries = "stranger stranger* st* * Stranger strange strangers* ranger* brake".split()
+        schema = {"senders": senders} | rng.choice([{}, {"ignore": rng.choices(entries, k=rng.randrange(4))}])
 
-        version = service.call("POST", service.team + "/schemas", {"senders": senders})["version"]
+        version = service.call("POST", service.team + "/schemas", schema)["version"]
         run = service.upload("\n".join(lines).encode(), schema=version)
         shown = service.mailed(run)
         report = gzip.decompress(service.request("GET", run + "/report")).decode().splitlines()
-        listed, tallies = model(senders, lines)
+        listed, tallies, ignored = model(senders, schema.get("ignore", []), lines)
         assert [text for text in report if text.startswith("frame ")] == listed, seed
         assert {it["name"]: it["tally"] for it in shown["tally"]["senders"]} == tallies, seed
+        assert shown["tally"]["total"]["ignored"] == ignored, seed
         seen.update(shown["tally"]["total"])
 
     assert all(seen[count] >= 100 for count in COUNTS), seen
