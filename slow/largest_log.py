@@ -1,5 +1,5 @@
 #!/usr/bin/env python3
-"""Checks the largest log allowed: where it conforms, where every frame is a fault, and with periods.
+"""Checks the largest log allowed: where it conforms, is all faults, has periods, and is nearly all ignored.
 
 Run it in an empty folder that has 6 GB free, with the built server in PROGRAM and a port in PORT.
 """
@@ -41,3 +41,12 @@ with Service() as service:
         counts = {name: count for name, count in shown["tally"]["total"].items() if count}
         assert counts == {"ok": frames - early, "early": early}, counts
         print(f"With periods, {early:,} were reported as early in {time.monotonic() - began:.0f} s")
+
+    # All but one sender are ignored, by a list's only entry and then by the last of 256.
+    for ignore in [["ecu*"], [f"{i:03}*" for i in range(255)] + ["ecu*"]]:
+        schema = {"senders": [layout(names[0], 8)], "ignore": ignore}
+        version = service.call("POST", service.team + "/schemas", schema)["version"]
+        began, ignored = time.monotonic(), frames - frames // len(names)
+        shown = service.mailed(runs + "/" + service.call("POST", runs, {"schema": version})["run"], 1800)
+        assert shown["result"] == f"conforms, with no faults in {frames:,} frames; {ignored:,} frames ignored"
+        print(f"With a list of {len(ignore)}, {ignored:,} were ignored in {time.monotonic() - began:.0f} s")

@@ -77,6 +77,15 @@ with Service() as service:
     assert service.mailed(run)["result"] == "faults in 2 of 258 frames, and 512 silences"
     assert attachment(service.relay.next_mail())[1].count(b" 121.000000 s\n") == 512
 
+    # That schema with the longest list, where each entry is the only one that fits some stranger.
+    ignore = [f"{i:y>63}*" for i in range(256)]
+    service.call("POST", service.team + "/schemas", {"senders": timed, "ignore": ignore})
+    assert service.call("GET", service.team + "/schemas/4")["ignore"] == ignore
+    strangers = [line(0, entry.replace("*", "z"), 0, b"") for entry in ignore]
+    run = service.upload(b"".join(strangers * 1000 + [line(0, name, 0, bytes(6)) for name in names]), schema=4)
+    assert service.mailed(run)["result"] == "conforms, with no faults in 256,256 frames; 256,000 frames ignored"
+    assert "(other): 256,000 frames (256,000 ignored)" in service.relay.next_mail().get_body().get_content()
+
     # If the relay refuses the attachment, the summary still comes, and says where the report is.
     service.relay.max_bytes = 10_000
     run = service.upload(random.Random(2).randbytes(1_000_000), schema=2)
