@@ -93,8 +93,9 @@ spec fn amount(count: Int, noun: [u8]) -> [u8] {
 }
 
 // The list and the tally agree on whether the log has any faults.
-pub proof fn is_empty_when_all_are_ok(schema: Schema, lines: [List<u8>]) {
+pub proof fn is_empty_when_all_are_faultless(schema: Schema, lines: [List<u8>]) {
   spec frames = log_lines.frames_on(lines, schema.is_timed())
-  spec ok = frame_rules.count(schema, frames, :ok, only: none)
-  claim ok <= frames.size and (for_lines(schema, lines).size == 0) == (ok == frames.size)
+  spec faultless = frame_rules.faultless_count(schema, frames)
+  claim faultless <= frames.size
+    and (for_lines(schema, lines).size == 0) == (faultless == frames.size)
 }

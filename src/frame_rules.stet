@@ -95,6 +95,10 @@ pub spec fn count(schema: Schema, frames: [Frame?], column: Column, only: Str?) 
     + if is_counted { faults_of(schema, before, last).amount_in(column) } else { 0 }
 }
 
+pub spec fn faultless_count(schema: Schema, frames: [Frame?]) -> Int {
+  count(schema, frames, :ok, only: none) + count(schema, frames, :ignored, only: none)
+}
+
 // The index of the first or the last frame that's readable, or else of those from one sender.
 pub spec fn index_at(frames: [Frame?], edge: Edge, only: Str?) -> Int? {
   claim if result is some(at) { 0 <= at < frames.size and frames[at] is not none }
@@ -180,6 +184,23 @@ pub proof fn two_frames_of_a_sender(
   }
 
   others_are_passed_over(layout, before + [some(first)], between)
+  is_judged_by_own_layout(schema, layout, before, first)
+  is_judged_by_own_layout(schema, layout, before + [some(first)] + between, second)
+  if layout.period_ms is some(period_ms) and pace_of(layout) is some(pace) {
+    prove every k in 1..=86_400_000 {
+      if -period_ms * 500 <= distance - k * period_ms * 1000 < period_ms * 500
+          and distance <= 24 * 3600 * 1_000_000 {
+        pace.whole_periods(distance) == some(k)
+      }
+    } by {
+      timing.nearest_is_whole_periods(pace, distance, k)
+    }
+  }
+}
+
+proof fn is_judged_by_own_layout(schema: Schema, layout: Sender, before: [Frame?], frame: Frame) {
+  require schema.senders.has(layout) and frame.sender == layout.name
+  claim faults_of(schema, before, frame) == faults_by(layout, followed(layout, before), frame)
 }
 
 spec fn is_steps_on(fault: CounterFault?, k: Int) -> Bool {

@@ -81,7 +81,7 @@ pub fn Writer.finish(edit self) -> Text {
 
   var last_faults = ""
   @end_line(edit last_faults)
-  proof fault_list.is_empty_when_all_are_ok(@checker.schema, @ended_lines)
+  proof fault_list.is_empty_when_all_are_faultless(@checker.schema, @ended_lines)
   summary = @summary()
   last_faults.add(list_silences(@checker, summary))
   is_faultless = summary.total.faulty_frames() == 0 and last_faults.is_empty()

@@ -45,14 +45,14 @@ pub proof fn conforming_log_has_no_long_wait(
   }
 
   if report.verdict(summary).starts_with("conforms") {
-    ends_of_ok_frames(schema, frames, layout.name)
-    waits_between_ok_frames(schema, frames, at)
+    ends_of_faultless_frames(schema, frames, layout.name)
+    waits_between_faultless_frames(schema, frames, at)
     if times.size == 0 { unheard_has_no_tally(schema, frames, layout.name) }
   }
 }
 
-proof fn ok_is_at_most_all(schema: Schema, frames: [Frame?]) {
-  claim frame_rules.count(schema, frames, :ok, only: none) <= frames.size
+proof fn faultless_is_at_most_all(schema: Schema, frames: [Frame?]) {
+  claim frame_rules.faultless_count(schema, frames) <= frames.size
 }
 
 proof fn unheard_has_no_tally(schema: Schema, frames: [Frame?], sender: Str) {
@@ -60,19 +60,21 @@ proof fn unheard_has_no_tally(schema: Schema, frames: [Frame?], sender: Str) {
   claim every column: Column { frame_rules.count(schema, frames, column, only: sender) == 0 }
 }
 
-proof fn ends_of_ok_frames(schema: Schema, frames: [Frame?], sender: Str) {
-  require frame_rules.count(schema, frames, :ok, only: none) == frames.size
+proof fn ends_of_faultless_frames(schema: Schema, frames: [Frame?], sender: Str) {
+  require frame_rules.faultless_count(schema, frames) == frames.size
   claim every frame in frames { frame is not none }
   claim frame_rules.index_at(frames, :first, only: none)
     == if frames.size == 0 { none } else { some(0) }
   claim frame_rules.time_at(frames, :first, only: sender) == times_of(sender, frames).first()
   claim frame_rules.time_at(frames, :last, only: sender) == times_of(sender, frames).last()
 
-  if frames.size > 0 { ends_of_ok_frames(schema, frames[..frames.size - 1], sender) }
+  if frames.size > 0 {
+    ends_of_faultless_frames(schema, frames[..frames.size - 1], sender)
+  }
 }
 
-proof fn waits_between_ok_frames(schema: Schema, frames: [Frame?], at: Int) {
-  require frame_rules.count(schema, frames, :ok, only: none) == frames.size
+proof fn waits_between_faultless_frames(schema: Schema, frames: [Frame?], at: Int) {
+  require frame_rules.faultless_count(schema, frames) == frames.size
   require 0 <= at < schema.senders.size
 
   spec layout = schema.senders[at]
@@ -81,7 +83,7 @@ proof fn waits_between_ok_frames(schema: Schema, frames: [Frame?], at: Int) {
   claim every i in 1..times.size { may_wait(layout, times[i] - times[i - 1]) }
 
   if frames.size > 0 {
-    ok_is_at_most_all(schema, frames[..frames.size - 1])
-    waits_between_ok_frames(schema, frames[..frames.size - 1], at)
+    faultless_is_at_most_all(schema, frames[..frames.size - 1])
+    waits_between_faultless_frames(schema, frames[..frames.size - 1], at)
   }
 }
