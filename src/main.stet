@@ -14,6 +14,7 @@ import server/saved_state
 import ./access
 import ./accounts
 import ./checking
+import ./ignoring
 import ./logs
 import ./mailing
 import ./outbox { Outbox }
