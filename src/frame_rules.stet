@@ -192,8 +192,6 @@ pub proof fn two_frames_of_a_sender(
           and distance <= 24 * 3600 * 1_000_000 {
         pace.whole_periods(distance) == some(k)
       }
-    } by {
-      timing.nearest_is_whole_periods(pace, distance, k)
     }
   }
 }

@@ -43,12 +43,6 @@ pub spec fn Pace.whole_periods(self, distance: Int) -> Int? {
   if n >= 1 and distance <= 86_400_000_000 { n } else { none }
 }
 
-pub proof fn nearest_is_whole_periods(pace: Pace, distance: Int, n: Int) {
-  require n >= 1 and distance <= 86_400_000_000
-  require -pace.period <= 2 * (distance - n * pace.period) < pace.period
-  claim pace.whole_periods(distance) == some(n)
-}
-
 // Judges a frame that's due this many periods after the one before it.
 pub fn Pace.fault_in(self, distance: Int, periods: Int) -> TimingFault? {
   miss = distance - periods * @period
