@@ -22,7 +22,7 @@ each team, so one account can slow it down or fill its memory for everyone.
 | `TEAM_QUOTA_BYTES` | A team's room for logs, and again for reports, by default 100 GiB |
 | `HOST`, `PORT`, `DATA` | Where it listens and keeps its data, by default 127.0.0.1, 8080 and data/ |
 
-Data from before schemas had periods still opens. Going back to that version takes a backup.
+Data from before schemas had periods or ignore lists still opens. Going back to those versions takes a backup.
 
 ## Using it
 
@@ -59,6 +59,14 @@ NOTES.md has the exact rules.
     frame 21, line 21, time 0.60, brake: 40 frames dropped after counter 3
     frame 22, line 22, time 0.614, brake: late by 0.004000 s
     frame 22, line 22, time 0.614, brake: silent for the last 3599.386000 s
+
+**Other people's senders** can be ignored, as with `"ignore": ["tester", "0x7E*"]` beside `senders`. The list
+has up to 256 entries. Each is a sender's name, or up to 63 of a name's characters and then a `*`, which
+stands for any ending or none. Case matters. Their frames keep their numbers and are tallied as `ignored`
+under "(other)", but aren't checked or listed. They still mark the log's start and end, for silences.
+An unreadable line is never ignored, and nor is a sender that's in the schema.
+
+    Result: conforms, with no faults in 5 frames; 2 frames ignored
 
 **A log** is text, of up to 4 GiB. Each line has a frame's time in seconds, its sender's name and its
 bytes in hex. Blank lines and lines that start with `#` are skipped. Under a schema with any period, times
@@ -128,9 +136,12 @@ src/frame_rules.stet and src/fault_list.stet say exactly what those have to be.
 - A frame is early or late, and a sender is silent, exactly when NOTES.md says so, and by just that much.
 - A log never conforms if a sender with a period goes unheard for longer than its period plus tolerance:
   after the log's first frame, between two of its own, or before the log's last (src/unheard.stet).
-- Every frame in the log is counted exactly once in the total, in the column for its first fault or as
-  ok, and likewise for its sender. Each column's total is the sum of the senders', but for the frames
-  that are unreadable or from an unknown sender.
+- A frame is ignored exactly when it's readable, and its sender fits an entry of the list and isn't in the
+  schema. It's never listed or counted as a fault. The only fault that a list can take from a frame is
+  "unknown sender", and with no list or an empty one, no frame is ignored (src/ignoring.stet).
+- Every frame in the log is counted exactly once in the total, in the column for its first fault, as ok
+  or as ignored, and likewise for its sender. Each column's total is the sum of the senders', but for the
+  frames that are unreadable, ignored or from an unknown sender.
 - The report's text lists each fault and then each silence once, in order, with its own frame and line
   number, and lists nothing else. Each silence is counted once for its sender and once in the total.
 - The result says "conforms" exactly when the tally has no faults and no silences, and has every sender.
@@ -163,7 +174,9 @@ All of the proofs are about calls that return, and assume that the library's sto
 
 - That valid requests are accepted, and that an accepted upload is kept and its report mailed to the
   right engineer, through crashes and outages.
-- That a period or a tolerance that breaks the schema's rules gets 400.
+- That a period, a tolerance or an ignore list that breaks the schema's rules gets 400, and that a schema
+  is fetched as it was published.
+- That with no ignore list, or an empty one, a report's tally and a mail are laid out as they were before.
 - That the summary still comes if the report can't be mailed, and that no mail goes to an engineer who has
   left the team, or about a log that has been deleted.
 - That a run is given up after 6 hours and a mail after 3 days, and that a damaged log gets no report.
@@ -176,5 +189,6 @@ No test uses a real relay with TLS or a login. The compiler checks that older da
 opening it was tried by hand. test/timing_model.py compares reports with a plain model of the rules.
 
 slow/largest_log.py checks a log of 4 GiB, or 135 million frames. On four cores that took about 30 s,
-or 80 s when every frame was a fault, with periods or without, in under 30 MB of memory. Finished runs are
-kept in memory, and with 256 senders a team's 10,000 take about 550 MB.
+or 80 s when every frame was a fault, with periods or without, in under 30 MB of memory. An ignore list is
+tried an entry at a time, so with 256 entries an ignored frame can take longer than a fault
+does. Finished runs are kept in memory, and with 256 senders a team's 10,000 take about 550 MB.
