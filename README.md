@@ -118,24 +118,28 @@ data has moved on since, and some replays and gaps are taken for each other.
 src/frame_rules.stet and src/fault_list.stet say exactly what those have to be.
 
 - Every line that isn't blank or a comment is one frame, with the time, sender and bytes that it spells,
-  or else an unreadable one. So is any line over 64 KiB. Under a schema with a period, its time is read
-  exactly to the microsecond, and from 10^12 seconds on it's unreadable.
+  or else an unreadable one. Any line over 64 KiB is an unreadable frame. Under a schema with a period,
+  times are read exactly to the microsecond, and a frame at 10^12 seconds or more is unreadable.
 - The checksum is the sum of the bytes, modulo 256, inverted. A frame passes the check of its format
   exactly when it has its sender's length and that checksum.
-- A frame's counter is judged by its own sender's earlier frames alone, leaving out replays.
-- A counter that moves on by one from the latest of those, as from 15 to 0, is no fault, unless the clock
-  shows that whole laps were lost too. Any other move is one.
+- A frame's counter is judged by its own sender's earlier frames alone. "The previous frame" is the latest
+  of those that had a counter and wasn't a replay.
+- A counter that's one on from the previous frame's, as from 15 to 0, passes its check, unless the clock
+  shows that whole laps were lost too. Any other counter is a fault.
 - Two payloads are identical exactly when their frames differ in nothing but counter and checksum.
-- A frame with the same counter and payload as that latest one is a replay, and never a drop.
+- A frame with the previous frame's counter and payload is a replay, and never a drop.
 - Otherwise, when the clock and the counter agree on a gap of up to a day, every lost frame is counted,
   whatever the data.
 - Otherwise a copy from up to 7 counts back, or 14 with a period, is a replay if the sender's data has moved
   on (NOTES.md has the exact rule). No other frame is a replay.
-- Any other gap of k steps is k−1 dropped frames. That includes every gap of a sender whose data never
-  changes, short of a lap, and with no period every gap of up to 8 steps.
+- Otherwise a counter that's k steps on, from 2 to 15, is k−1 dropped frames. Such a gap is never taken for
+  a replay if the sender's data never changes, or if it has no period and k is at most 8. What these rules
+  miss or mistake is under "Limits of the replay rule".
 - A frame is early or late, and a sender is silent, exactly when NOTES.md says so, and by just that much.
 - A log never conforms if a sender with a period goes unheard for longer than its period plus tolerance:
   after the log's first frame, between two of its own, or before the log's last (src/unheard.stet).
+  First and last go by place in the file, and include ignored frames. So if the lines aren't in time order,
+  a log can conform though a sender started late or died early.
 - A frame is ignored exactly when it's readable, and its sender fits an entry of the list and isn't in the
   schema. It's never listed or counted as a fault. The only fault that a list can take from a frame is
   "unknown sender", and with no list or an empty one, no frame is ignored (src/ignoring.stet).
@@ -144,29 +148,29 @@ src/frame_rules.stet and src/fault_list.stet say exactly what those have to be.
   frames that are unreadable, ignored or from an unknown sender.
 - The report's text lists each fault and then each silence once, in order, with its own frame and line
   number, and lists nothing else. Each silence is counted once for its sender and once in the total.
-- The result says "conforms" exactly when the tally has no faults and no silences, and has every sender.
+- The result says "conforms" exactly when the tally has no faults, no silences and a frame from every sender.
 
-These proofs stop at the report's writer. Giving it the run's own log and schema version, laying out the
-tally and the result in the report or a mail, printing a checksum in hex, and compressing, storing and
-mailing the report are only tested.
+These proofs stop at the report's writer. The rest is only tested: giving it the log and schema version
+that were asked for, the result's other words and its numbers, laying out the tally in the report or a mail,
+printing a checksum in hex, saving the tally and the report with the right run, and mailing them.
 
 **Stored data,** for every route and background job. Each change is also checked against these rules
-before it's saved.
+before it's saved. They cover the records of logs and reports, and leave the files' bytes to the library.
 
-- Only a team's engineers change it, add to it or delete its logs. A job can only advance its runs.
+- Only a team's engineers change the team, add to it or delete its logs. A job can only move a run forward.
 - Schemas and logs are never edited, and a run is kept for just as long as its log.
 - A run starts in the queue, for the engineer who asked and a published schema version. Those two and its
   date never change.
 - Once a run has finished, its tally and report, or its failure, never change. What became of its mail is
-  recorded once. The jobs keep this rule by testing the run first, and stopping if it's at another stage.
+  recorded once. Each job checks this as it runs, and stops if the run is at the wrong stage.
 
 **Privacy.** These take sign-in on trust, and that each handler passes on its real caller.
 
-- A team's schemas, logs and runs can only be opened for one of its engineers, by a background job, or by
-  the rules above.
+- A team's schemas, logs and runs can only be opened for one of its engineers, by a background job, or to
+  check a change against the rules above.
 - Anyone else who asks to see or list them gets the same 404 as for a team that doesn't exist.
-- The schema, run or report that's found for them in their own team doesn't depend on another team's
-  schemas, logs or runs.
+- When an engineer asks for one schema, run or report, what's found doesn't depend on the schemas, logs or
+  runs of a team that they aren't in.
 
 All of the proofs are about calls that return, and assume that the library's store works as documented.
 
