@@ -1,5 +1,57 @@
 # Reviews
 
+## 2027-01-07, of 418dc85 (where the review below didn't look)
+
+**One bug found,** which loses no data. These were tried on the built server, and were right:
+
+- A relay with STARTTLS and a PLAIN or LOGIN login, one that refuses the login for a while, one that stops
+  offering TLS, and seven wordings of a refusal. Addresses that are long or not ASCII.
+- README.md's commands as written, a dozen ways to upload with curl, an upload that trickles for two minutes,
+  and paging while rows are deleted.
+- 200 random logs, to see that the run, the report's table and the mail agree, with senders such as `.` and `From`.
+- Logging out during an upload, deleting a log during a download, and one idempotency key used by two
+  engineers, after a crash, and after leaving the team.
+- Both quotas at their edges, two reports racing for the last room, and logging in, restarting and deleting
+  with memory full. Requests and uploads while all four workers are busy.
+- Data from before periods, with a run and a mail under way. Data that's copied, reached through a link or
+  opened by two servers, a journal that's cut short or damaged, and a start without the journal or the files.
+
+A full disk and a clock that jumps were only tried in simulation. Port 465 and a `HOST` that other machines
+can reach weren't tried.
+
+### Bug: a run is given up on a full disk, unless the disk is full to the last byte
+
+**Input.** Take the test "a run outlasts a disk that fails for longer than 6 hours" in src/main.tests. Where it
+sets its fault, just after the upload, write this in its place:
+
+    main_host().edit_disk(disk => { disk.free_bytes = 900_000 })
+    set_disk_fault(:ok)
+
+The server now calls the disk full: another upload gets 507, with the error `full`. Wait 8 hours, and then
+free the disk.
+
+**The right answer.** The run stays `queued`, and is then checked and its report mailed. NOTES.md says that "a run
+waits out a disk that can't be written", and rule 6 that an accepted upload gets its report. With
+`free_bytes = 0`, that's what happens.
+
+**What it did.** The run was `queued` after 5 hours and `failed` after 8, with the result `not checked, because
+of an error on the server`. The mail had no report, and freeing the disk brought none. The log is kept, so the
+engineer can start another run.
+
+The service's own files are enough to bring this about, since it stops writing them while there's still a
+little room. With 2,500,000 bytes free, a log of 400,000 lines of `?` was accepted, and its run failed in the
+same way, with 1.7 MB still free. So a disk that fills on a Friday night fails the runs that were waiting.
+
+### For the owner to decide
+
+These add to the eight in the review below. NOTES.md and README.md allow both, and each was seen.
+
+1. **Two busy teams hold up every other.** With two teams each checking two logs of 1.1 GB, a third team's run
+   took 88 s, against 1.3 s on an idle server. It waits for one of those four to end, however small it is.
+2. **The four workers get one core's worth of time between them.** On four cores, one run took 3.6 s, and four
+   at once took 14.6 s, with 14.9 s of processor time. So one team's two logs of unreadable lines slowed
+   another team's run from 1.3 s to 16 s.
+
 ## 2027-01-07, of 4ecef7a (ignore lists)
 
 **No bug found.** These were tried on the built server, with a mail relay beside it:
