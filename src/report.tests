@@ -450,3 +450,54 @@ test "an empty list gives the same report as none" {
   expect written(senders, log, []) == written(senders, log)
   expect not written(senders, log, []).0.contains("ignored")
 }
+
+const outsiders: IgnoreList = ["gateway", "tester"]
+
+test "a line that's out of time order doesn't hide a silence at the end" {
+  log = "0.00 brake 0000ff\n0.01 brake 0101fd\n3600 gateway 00\n0.005 tester 02"
+  expect listed([brake], log, outsiders)
+    == ["frame 2, line 2, time 0.01, brake: silent for the last 3599.990000 s"]
+  expect result_of([brake], log, outsiders)
+    == "no faults in 4 frames, but 1 silence; 2 frames ignored"
+}
+
+test "a line that's out of time order doesn't hide a silence at the start" {
+  log = "5.00 tester 02\n0 gateway 00\n5.00 brake 0000ff\n5.01 brake 0101fd"
+  expect listed([brake], log, outsiders)
+    == ["frame 3, line 3, time 5.00, brake: silent for the first 5.000000 s"]
+  expect result_of([brake], log, outsiders)
+    == "no faults in 4 frames, but 1 silence; 2 frames ignored"
+}
+
+test "a silence is listed at the first of a sender's earliest frames, or the last of its latest" {
+  log = "1.00 brake 0000ff\n".repeat(2)
+    + "1.01 brake 0101fd\n".repeat(2)
+    + "1.005 brake 0101fd\n2 gateway 00\n0 tester 02"
+  expect listed([brake], log, outsiders) == [
+    "frame 2, line 2, time 1.00, brake: replay",
+    "frame 4, line 4, time 1.01, brake: replay",
+    "frame 5, line 5, time 1.005, brake: replay",
+    "frame 1, line 1, time 1.00, brake: silent for the first 1.000000 s",
+    "frame 4, line 4, time 1.01, brake: silent for the last 0.990000 s",
+  ]
+  expect result_of([brake], log, outsiders)
+    == "faults in 3 of 7 frames, and 2 silences; 2 frames ignored"
+}
+
+fn capture(sender: Str, first: Int, last: Int) -> Text {
+  List
+    .filled_by(last - first + 1, i => message(first + i, byte: (first + i) % 256, sender: sender))
+    .join("")
+}
+
+test "two captures that are joined in one file only conform if both senders last throughout" {
+  (senders, all_of_brake) = ([brake, Sender { ..brake, name: "steer" }], capture("brake", 0, 999))
+  died = all_of_brake + capture("steer", 0, 99)
+  expect listed(senders, died)
+    == ["frame 1100, line 1100, time 0.99, steer: silent for the last 9.000000 s"]
+  expect result_of(senders, died, none) == "no faults in 1,100 frames, but 1 silence"
+  expect listed(senders, capture("steer", 900, 999) + all_of_brake)
+    == ["frame 1, line 1, time 9.00, steer: silent for the first 9.000000 s"]
+  expect result_of(senders, all_of_brake + capture("steer", 0, 999), none)
+    == "conforms, with no faults in 2,000 frames"
+}
