@@ -51,6 +51,30 @@ pub proof fn conforming_log_has_no_long_wait(
   }
 }
 
+// The sender isn't heard between `from` and `to`, which are within the log's times. Nothing here
+// depends on the order of the lines.
+pub proof fn conforming_log_has_no_long_silence(
+  schema: Schema,
+  frames: [Frame?],
+  summary: Summary,
+  at: Int,
+  from: Int,
+  to: Int,
+) {
+  // `Writer.summary` claims both of these.
+  require frame_rules.is_tally_of(summary, schema, frames)
+    and summary.total.counted() == frames.size
+  require 0 <= at < schema.senders.size
+
+  spec layout = schema.senders[at]
+  require any frame in frames { frame is some(earlier) and earlier.micros <= from }
+  require any frame in frames { frame is some(later) and later.micros >= to }
+  require every frame in frames {
+    not (frame is some(own) and own.sender == layout.name and from < own.micros < to)
+  }
+  claim if report.verdict(summary).starts_with("conforms") { may_wait(layout, to - from) }
+}
+
 proof fn faultless_is_at_most_all(schema: Schema, frames: [Frame?]) {
   claim frame_rules.faultless_count(schema, frames) <= frames.size
 }

@@ -97,8 +97,9 @@ def model(senders, ignore, lines):
 
     for name, sender in by_name.items():
         if "period_ms" in sender and heard[name]:
-            first, last = heard[name][0], heard[name][-1]
-            ends = [("first", first, first.time - times[0]), ("last", last, times[-1] - last.time)]
+            in_time_order = sorted(heard[name], key=lambda it: it.time)  # Ties keep the file's order.
+            first, last = in_time_order[0], in_time_order[-1]
+            ends = [("first", first, first.time - min(times)), ("last", last, max(times) - last.time)]
             for edge, frame, length in ends:
                 if length > sum(pace_of(sender)):
                     listed.append(f"{frame.place}: silent for the {edge} {seconds(length)} s")
