@@ -18,8 +18,8 @@
 6. Once my upload is accepted, the log is kept and I get its report, even if the server crashes.
 7. Nobody outside my team sees or changes our logs, schemas or reports.
 8. A finished run's schema version, engineer, tally and report never change.
-9. A log never conforms if a sender with a period goes unheard for longer than its period plus tolerance,
-   at the start, in the middle or at the end.
+9. Whatever the order of its lines, a log never conforms if a sender with a period goes unheard for longer
+   than its period plus tolerance, between the log's earliest and latest times.
 10. When the clock and the counter agree on a gap, every lost frame is counted, whatever the data, unless
     the frame repeats the one before the gap. They can only agree on a gap of up to a day.
 11. An ignored frame is never reported as a fault.
@@ -51,8 +51,9 @@
 - A frame is due at a distance of one period for each step, or one period if its counter is stuck. If it misses by more than the tolerance, it's early or late by the whole of the miss.
 - A schema is shown as it was published, so a tolerance that was left out isn't shown. A null period or tolerance gets 400.
 - Replays, and frames with no counter or no earlier one, aren't timed.
-- The log starts and ends at the times of its first and last readable frames, whoever sent them, ignored or not, even if a frame between them has an earlier or a later time.
-- A sender's first frame is listed with a silence if it's more than period plus tolerance after the start, and its last if it's that long before the end. Either may be a replay or a damaged frame. A sender that sent nothing has no silences.
+- The log starts at the earliest time of any readable frame and ends at the latest, whoever sent them, ignored or not, and wherever they are in the file. Counters and timing follow the file's order.
+- A sender's earliest frame is listed with a silence if it's more than period plus tolerance after the start, and its latest if it's that long before the end. Either may be a replay or a damaged frame. A sender that sent nothing has no silences.
+- Among frames with equal times, the earliest is the first in the file, and the latest is the last.
 
 ### Reports
 - A frame's faults are listed in the order format, counter, timing, and it's tallied under the first. Silences follow all other faults, in the schema's order, start before end.

@@ -60,6 +60,9 @@ NOTES.md has the exact rules.
     frame 22, line 22, time 0.614, brake: late by 0.004000 s
     frame 22, line 22, time 0.614, brake: silent for the last 3599.386000 s
 
+The log starts at its earliest time and ends at its latest, wherever those lines are. So all of its senders,
+even ignored ones, have to share one clock: a sender on another clock can't be told from a real silence.
+
 **Other people's senders** can be ignored, as with `"ignore": ["tester", "0x7E*"]` beside `senders`. The list
 has up to 256 entries. Each is a sender's name, or up to 63 of a name's characters and then a `*`, which
 stands for any ending or none. Case matters. Their frames keep their numbers and are tallied as `ignored`
@@ -136,10 +139,9 @@ src/frame_rules.stet and src/fault_list.stet say exactly what those have to be.
   a replay if the sender's data never changes, or if it has no period and k is at most 8. What these rules
   miss or mistake is under "Limits of the replay rule".
 - A frame is early or late, and a sender is silent, exactly when NOTES.md says so, and by just that much.
-- A log never conforms if a sender with a period goes unheard for longer than its period plus tolerance:
-  after the log's first frame, between two of its own, or before the log's last (src/unheard.stet).
-  First and last go by place in the file, and include ignored frames. So if the lines aren't in time order,
-  a log can conform though a sender started late or died early.
+- Whatever the order of its lines, a log never conforms if a sender with a period goes unheard for longer
+  than its period plus tolerance, between the earliest and latest times of its readable frames, including
+  ignored ones (src/unheard.stet).
 - A frame is ignored exactly when it's readable, and its sender fits an entry of the list and isn't in the
   schema. It's never listed or counted as a fault. The only fault that a list can take from a frame is
   "unknown sender", and with no list or an empty one, no frame is ignored (src/ignoring.stet).

@@ -123,7 +123,7 @@ pub fn Checker.check(edit self, frame: Frame?, line_number: Int) -> Faults {
     cases frame?.sender == some(controller.layout.name[..])
   }
 
-  if frame is some(found) { @times.see(found.micros) }
+  if frame is some(found) { @times.see(found.micros, time => time) }
   @line_numbers = proof_only(@line_numbers + [line_number])
   @checked = proof_only(@checked + [frame])
   @frames += 1
@@ -176,7 +176,8 @@ fn Controller.hear(
   claim silences.are_ends_of(@heard, @layout, before + [some(frame)], line_numbers + [line_number])
 
   if @layout.period_ms is none { return }
-  @heard.see(Place { frame_number, line_number, time: frame.time, micros: frame.micros })
+  place = Place { frame_number, line_number, time: frame.time, micros: frame.micros }
+  @heard.see(place, it => it.micros)
 }
 
 fn Controller.silence(self, log: Ends<Micros>, edge: Edge) -> Silence? {

@@ -99,14 +99,19 @@ pub spec fn faultless_count(schema: Schema, frames: [Frame?]) -> Int {
   count(schema, frames, :ok, only: none) + count(schema, frames, :ignored, only: none)
 }
 
-// The index of the first or the last frame that's readable, or else of those from one sender.
+// The index of the earliest or the latest frame that's readable, or else of those from one sender.
+// Among equal times, it's the first in the file for a start, and the last for an end.
 pub spec fn index_at(frames: [Frame?], edge: Edge, only: Str?) -> Int? {
   claim if result is some(at) { 0 <= at < frames.size and frames[at] is not none }
 
   if frames.size == 0 { return none }
-  earlier = index_at(frames[..frames.size - 1], edge, only)
-  is_wanted = frames[frames.size - 1] is some(last) and (only is none or only == some(last.sender))
-  if is_wanted and (edge is :last or earlier is none) { frames.size - 1 } else { earlier }
+  so_far = index_at(frames[..frames.size - 1], edge, only)
+  next = frames[frames.size - 1] else return so_far
+  if only is some(sender) and sender != next.sender { return so_far }
+  at = so_far else return frames.size - 1
+  held = frames[at] else return frames.size - 1
+  is_further = if edge is :first { next.micros < held.micros } else { next.micros >= held.micros }
+  if is_further { frames.size - 1 } else { so_far }
 }
 
 pub spec fn time_at(frames: [Frame?], edge: Edge, only: Str?) -> Micros? {

@@ -343,9 +343,10 @@ test "a sender with a period that sent nothing has no silences" {
   ) == "no faults in 3 frames, but 1 sender sent nothing, and 1 silence"
 }
 
-test "the log's ends are its first and last lines, even if its times are out of order" {
+test "the log's ends are its earliest and latest times, wherever those are in the file" {
   log = message(0, "9", sender: "horn") + messages(0, 1) + message(1, "0", sender: "horn")
-  expect verdict(written([brake, horn], log).1) == "conforms, with no faults in 4 frames"
+  expect listed([brake, horn], log)
+    == ["frame 3, line 3, time 0.01, brake: silent for the last 8.990000 s"]
 }
 
 const untimed_brake = Sender { ..brake, period_ms: none }

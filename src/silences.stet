@@ -10,15 +10,16 @@ pub type Edge = first | last
 // Where a frame is in the log. The report repeats `time` as it was written.
 pub data Place { frame_number: Int, line_number: Int, time: Text, micros: Micros }
 
-// `place` is the sender's first or last frame, and `micros` is how far that is from the log's.
+// `place` is the sender's earliest or latest frame, and `micros` is how far that is from the log's.
 pub data Silence { place: Place, micros: Int }
 
-// The first and the last of the things seen so far.
+// The earliest and the latest of the things seen so far. Of those at the same time, `first` is the
+// one that was seen first, and `last` is the one that was seen last.
 pub data Ends<T: Copy> { first: T? = none, last: T? = none }
 
-pub fn Ends.see(edit self, take latest: T) {
-  if @first is none { @first = copy latest }
-  @last = latest
+pub fn Ends.see(edit self, take next: T, time_of: fn(T) -> Micros) {
+  if not (@first is some(first) and time_of(first) <= time_of(next)) { @first = copy next }
+  if not (@last is some(last) and time_of(last) > time_of(next)) { @last = next }
 }
 
 pub fn find(pace: Pace, sender: Ends<Place>, log: Ends<Micros>, edge: Edge) -> Silence? {
@@ -36,7 +37,7 @@ pub fn find(pace: Pace, sender: Ends<Place>, log: Ends<Micros>, edge: Edge) -> S
   if silence.micros > pace.period + pace.tolerance { silence } else { none }
 }
 
-// Whether these are the places of the sender's first and last frames, if it has a period.
+// Whether these are the places of the sender's earliest and latest frames, if it has a period.
 pub spec fn are_ends_of(
   heard: Ends<Place>,
   layout: Sender,
@@ -85,6 +86,8 @@ pub proof fn times_follow(frames: [Frame?], next: Frame?) {
     frame_rules.time_at(frames, :first, only: none),
     frame_rules.time_at(frames, :last, only: none),
   )
-  claim frame_rules.time_at(frames + [next], :first, only: none) == (first else next?.micros)
-  claim frame_rules.time_at(frames + [next], :last, only: none) == (next?.micros else last)
+  claim frame_rules.time_at(frames + [next], :first, only: none)
+    == if next is some(it) { some(min(first else it.micros, it.micros)) } else { first }
+  claim frame_rules.time_at(frames + [next], :last, only: none)
+    == if next is some(it) { some(max(last else it.micros, it.micros)) } else { last }
 }

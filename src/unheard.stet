@@ -4,6 +4,7 @@ import ./frame_rules
 import ./log_lines { Frame }
 import ./report
 import ./schema { Schema, Sender }
+import ./silences { Edge }
 import ./tally { Column, Summary }
 
 // The time of each of a sender's frames, in order.
@@ -37,15 +38,10 @@ pub proof fn conforming_log_has_no_long_wait(
   spec layout = schema.senders[at]
   spec times = times_of(layout.name, frames)
   claim if report.verdict(summary).starts_with("conforms") {
-    times.size > 0
-      and (frames.first() is some(some(start)) and may_wait(layout, times[0] - start.micros))
-      and (every i in 1..times.size { may_wait(layout, times[i] - times[i - 1]) })
-      and (frames.last() is some(some(end))
-        and may_wait(layout, end.micros - times[times.size - 1]))
+    times.size > 0 and every i in 1..times.size { may_wait(layout, times[i] - times[i - 1]) }
   }
 
   if report.verdict(summary).starts_with("conforms") {
-    ends_of_faultless_frames(schema, frames, layout.name)
     waits_between_faultless_frames(schema, frames, at)
     if times.size == 0 { unheard_has_no_tally(schema, frames, layout.name) }
   }
@@ -73,6 +69,13 @@ pub proof fn conforming_log_has_no_long_silence(
     not (frame is some(own) and own.sender == layout.name and from < own.micros < to)
   }
   claim if report.verdict(summary).starts_with("conforms") { may_wait(layout, to - from) }
+
+  if report.verdict(summary).starts_with("conforms") and not may_wait(layout, to - from) {
+    conforming_log_has_no_long_wait(schema, frames, summary, at)
+    ends_enclose_all(frames)
+    ends_are_own_times(frames, layout.name)
+    faultless_frames_cross_no_silence(schema, frames, at, from, to)
+  }
 }
 
 proof fn faultless_is_at_most_all(schema: Schema, frames: [Frame?]) {
@@ -84,16 +87,53 @@ proof fn unheard_has_no_tally(schema: Schema, frames: [Frame?], sender: Str) {
   claim every column: Column { frame_rules.count(schema, frames, column, only: sender) == 0 }
 }
 
-proof fn ends_of_faultless_frames(schema: Schema, frames: [Frame?], sender: Str) {
+proof fn ends_enclose_all(frames: [Frame?]) {
+  claim every frame in frames {
+    if frame is some(found) {
+      frame_rules.time_at(frames, :first, only: none) is some(start)
+        and frame_rules.time_at(frames, :last, only: none) is some(end)
+        and start <= found.micros <= end
+    }
+  }
+
+  if frames.size > 0 { ends_enclose_all(frames[..frames.size - 1]) }
+}
+
+proof fn ends_are_own_times(frames: [Frame?], sender: Str) {
+  spec times = times_of(sender, frames)
+  claim every edge: Edge {
+    match frame_rules.time_at(frames, edge, only: sender) {
+      some(time) => times.has(time)
+      none => times.size == 0
+    }
+  }
+
+  if frames.size > 0 { ends_are_own_times(frames[..frames.size - 1], sender) }
+}
+
+// A sender's frames are all before a long silence or all after it, or one of them would be a fault.
+proof fn faultless_frames_cross_no_silence(
+  schema: Schema,
+  frames: [Frame?],
+  at: Int,
+  from: Int,
+  to: Int,
+) {
   require frame_rules.faultless_count(schema, frames) == frames.size
-  claim every frame in frames { frame is not none }
-  claim frame_rules.index_at(frames, :first, only: none)
-    == if frames.size == 0 { none } else { some(0) }
-  claim frame_rules.time_at(frames, :first, only: sender) == times_of(sender, frames).first()
-  claim frame_rules.time_at(frames, :last, only: sender) == times_of(sender, frames).last()
+  require 0 <= at < schema.senders.size
+
+  spec layout = schema.senders[at]
+  spec times = times_of(layout.name, frames)
+  require not may_wait(layout, to - from)
+  require every frame in frames {
+    not (frame is some(own) and own.sender == layout.name and from < own.micros < to)
+  }
+  claim (every time in times { time <= from }) or every time in times { time >= to }
 
   if frames.size > 0 {
-    ends_of_faultless_frames(schema, frames[..frames.size - 1], sender)
+    faultless_is_at_most_all(schema, frames[..frames.size - 1])
+    waits_between_faultless_frames(schema, frames[..frames.size - 1], at)
+    faultless_frames_cross_no_silence(schema, frames[..frames.size - 1], at, from, to)
   }
 }
 
