@@ -1,12 +1,7 @@
 # Notes
 
 ## Open questions
-1. Should an `ignore` entry that fits one of the schema's own senders, as `*` does, switch off its checks?
-   The ticket is about other people's senders, and ignoring ours would hide the drops and replays of
-   rules 3 and 4. So the schema is accepted, and its own senders are still checked.
-2. Should ignored frames count as the log's start and end? They do, since otherwise a log would conform
-   though our senders died an hour before the rest of the bus, against rule 9. So a tester that's heard
-   well before our senders start, or after they stop, gives them silences, which filtering by hand didn't.
+None.
 
 ## Rules that must always hold
 1. A frame's checksum is its other bytes added up one by one, modulo 256, and inverted.
