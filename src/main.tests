@@ -655,6 +655,37 @@ test "a run outlasts a disk that fails for longer than 6 hours" with scenarios {
   })
 }
 
+// Uploads a log, and leaves this much of the disk free before it can be checked.
+fn upload_and_fill_disk(by: TestClient, team: Str, log: Str, free_bytes: Int) -> Text {
+  set_disk_fault(:slow(500ms))
+  run = run_path(team, upload(by, team, log))
+  set_free_bytes(free_bytes)
+  set_disk_fault(:ok)
+  run
+}
+
+fn set_free_bytes(bytes: Int) {
+  main_host().edit_disk(disk => { disk.free_bytes = bytes })
+}
+
+test "a run waits for days on a nearly full disk, and is mailed once there's room" with scenarios {
+  with_server(() => {
+    ann = sign_up("ann")
+    team = team_with_schema(ann)
+    since = checkpoint()
+    run = upload_and_fill_disk(ann, team, sample_log, free_bytes: 900_000)
+    for time in [8h, 96h] {
+      wait(time)
+      expect ann.get(run).text_at("status") == "queued" and since.outgoing_calls("MAIL").is_empty()
+    }
+
+    set_free_bytes(1 << 30)
+    expect delivery_of(ann, run) == "sent" and ann.get(run).text_at("status") == "done"
+    mails = since.outgoing_calls("MAIL ann@example.com")
+    expect mails.size == 1 and mails[0].contains(unzip(ann.get("{run}/report").bytes()))
+  })
+}
+
 // This runs many times, each with a different fault inside `simulate`: a crash, a power loss, a
 // full disk, a failed sync, or trouble with the relay.
 test "whatever fails, an upload is kept once and its whole report is mailed" with scenarios {
