@@ -686,6 +686,41 @@ test "a run waits for days on a nearly full disk, and is mailed once there's roo
   })
 }
 
+// These leave room for nothing, for a row or two, for many rows, and for all but a file.
+const shortages = [0, 630, 20_000, 1 << 20]
+
+test "however the disk's room comes and goes, no run is given up" with scenarios {
+  set_time_limit(5m)
+  (first, second, restarts) = (each(shortages), each(shortages), each(false, true))
+  with_server(() => {
+    ann = sign_up("ann")
+    team = team_with_schema(ann)
+    run = upload_and_fill_disk(ann, team, sample_log, first)
+    wait(7h, jumps: 10)
+    set_free_bytes(second)
+    wait(7h, jumps: 10)
+    if restarts { kill() }
+    set_free_bytes(1 << 30)
+    if restarts { start([]) }
+    expect delivery_of(ann, run) == "sent"
+  })
+}
+
+// The report takes over 2 MB. So the disk may run out as it's written, and not only before.
+test "a run waits while the disk has room for only part of its report" with scenarios {
+  set_time_limit(5m)
+  free_bytes = each(1_500_000, 2_500_000)
+  with_server(() => {
+    ann = sign_up("ann")
+    team = team_with_schema(ann)
+    run = upload_and_fill_disk(ann, team, "?\n".repeat(400_000), free_bytes)
+    wait(8h, jumps: 4)
+    expect ann.get(run).text_at("status") == "queued"
+    set_free_bytes(1 << 30)
+    expect delivery_of(ann, run) == "sent"
+  })
+}
+
 // This runs many times, each with a different fault inside `simulate`: a crash, a power loss, a
 // full disk, a failed sync, or trouble with the relay.
 test "whatever fails, an upload is kept once and its whole report is mailed" with scenarios {
