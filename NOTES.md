@@ -19,6 +19,7 @@ None.
     the frame repeats the one before the gap. They can only agree on a gap of up to a day.
 11. An ignored frame is never reported as a fault.
 12. With no `ignore` list, or an empty one, reports and mails are exactly as they were before there were lists.
+13. A run is never given up for lack of room on the disk.
 
 ## Other rules
 ### Frames
@@ -61,7 +62,8 @@ None.
 - A report of up to 1 MiB is attached as text, and a larger one is compressed with gzip.
 - If the report is over `MAX_ATTACHMENT_BYTES`, or the relay refuses it for good, the summary is mailed with the path to download it from. If anything else keeps the report from going, the summary only comes after 3 days of trying.
 - The mail goes to the engineer who started the run, unless they leave the team or the log is deleted before the mail has been handed to the relay. After a crash it may come twice, with the same Message-ID.
-- A run that keeps failing is given up after 6 hours, or at once if the team's quota has no room for its report, and the engineer is mailed why. A mail is given up after 3 days. Both times count from the first failure, and a run waits out a disk that can't be written.
+- A run that keeps failing is given up after 6 hours, or at once if the team's quota has no room for its report, and the engineer is mailed why. A mail is given up after 3 days. Both times count from the first failure.
+- A run stays queued for as long as the disk lacks room for its report or can't be written, or the server's memory is full. It looks for room at least every 10 minutes, and its 6 hours start afresh after such a wait.
 - Four runs are checked at a time, and at most two of them are one team's.
 - Anyone who can reach the service and confirm an address can sign up and start a team. There's no way to reset a password or to delete an account or a team.
 - A team's engineers all have the same rights, and the last one can't leave. They can add anyone who has signed up, without asking them, which also shows whether an address has an account.

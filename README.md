@@ -186,6 +186,8 @@ All of the proofs are about calls that return, and assume that the library's sto
 - That the summary still comes if the report can't be mailed, and that no mail goes to an engineer who has
   left the team, or about a log that has been deleted.
 - That a run is given up after 6 hours and a mail after 3 days, and that a damaged log gets no report.
+- That a run waits for as long as the disk lacks room for its report. That it waits out full memory too was
+  only tried by hand.
 - The limits on teams, engineers, schema versions, runs and disk space.
 - That a team's own lists, and the replies to its writes, show nothing of another team's rows. How long a
   reply takes isn't checked.

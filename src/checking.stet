@@ -85,6 +85,13 @@ fn try_run(job: jobs.Job<RunId>) -> Outcome {
   runtime.set_tenant(Int(number) + 1)
   work_queue.call(Workers, job.value) catch e {
     if e.server_kind() is :over_quota { return :no_room }
+    if e.cause is :full | :no_memory {
+      // Waiting for room isn't a failure, so it doesn't count toward giving up. Each wait is as
+      // long as the job is old, up to the queue's longest.
+      Log.line("a run is waiting for room: {e}")
+      fail jobs.again_in(max(Clock.now() - job.added_at, 1s))
+    }
+
     if not job.is_last_try { fail e }
     Log.line("gave up on a run: {e}")
     :server_error

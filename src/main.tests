@@ -706,10 +706,10 @@ test "however the disk's room comes and goes, no run is given up" with scenarios
   })
 }
 
-// The report takes over 2 MB. So the disk may run out as it's written, and not only before.
+// The report takes 1,360,000 bytes, and 1 MiB is kept for rows. So the room runs out partway.
 test "a run waits while the disk has room for only part of its report" with scenarios {
   set_time_limit(5m)
-  free_bytes = each(1_500_000, 2_500_000)
+  free_bytes = each(1_300_000, 1_900_000)
   with_server(() => {
     ann = sign_up("ann")
     team = team_with_schema(ann)
