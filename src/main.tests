@@ -11,6 +11,7 @@ import server/scenarios {
   remove_file, served_routes, set_disk_fault, set_peer, start, stored_rows, wait, write_file,
 }
 import server/two_worlds
+import ./fake_relay { FakeRelay, Relay }
 import ./schema { Schema, Sender }
 
 fn with_server(scene: fn()) {
@@ -547,6 +548,42 @@ test "a report is still attached after the relay has refused all mail for a whil
     wait(1h)
     set_peer("smtp", :ok)
     expect delivery_of(ann, run) == "sent"
+  })
+}
+
+// Plays a scene in which Ann has a team, and mail goes to the fake relay.
+fn with_fake_relay(scene: fn(TestClient, Text)) {
+  settings: [Str] = ["SMTP={mail_relay_address("smtp")}", "MAIL_FROM=rig@example.com"]
+  scenarios.run(main, settings: settings, beside: fake_relay.serve, () => {
+    ann = sign_up("ann")
+    team = team_with_schema(ann)
+    kill()
+    start(["SMTP=127.0.0.1:{fake_relay.port}", "SMTP_TLS=false"])
+    scene(ann, team)
+  })
+}
+
+test "the summary comes within two hours if the relay hangs up on the report"
+    with scenarios, Relay = FakeRelay { mood: :troubled(:hangs_up, 200_000) } {
+  with_fake_relay((ann, team) => {
+    run = run_path(team, upload(ann, team, "?\n".repeat(20_000)))
+    wait(2h)
+    expect ann.get(run).text_at("mail") == "sent_without_report" and Relay.mails.size == 1
+    text = Relay.mails[0].text.replace("=\n", "")
+    expect text.contains("faults in 20,000 of 20,000 frames") and text.contains("{run}/report")
+    expect not text.contains("filename")
+  })
+}
+
+test "the report comes once a relay that was down for 5 hours is back"
+    with scenarios, Relay = FakeRelay { mood: :down } {
+  with_fake_relay((ann, team) => {
+    run = run_path(team, upload(ann, team, "?\n".repeat(20_000)))
+    wait(5h)
+    Relay.mood = :well
+    expect delivery_of(ann, run) == "sent"
+    wait(2h)
+    expect Relay.mails.size == 1 and Relay.mails[0].text.contains(`filename="report.txt"`)
   })
 }
 
