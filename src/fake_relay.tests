@@ -62,7 +62,7 @@ fn receive(client: net.Conn, edit lines: streams.LineReader) -> Text? {
     match trouble_for(text) {
       some(:hangs_up) => return none
       some(:stops_reading) => return hang_up_in(1h)
-      some(:reads_slowly) => if tasks.sleep(1s) is not :woke { return none }
+      some(:reads_slowly) if lines.number % 100 == 0 => _ = tasks.sleep(1m)
       else => {}
     }
   }

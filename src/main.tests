@@ -11,7 +11,7 @@ import server/scenarios {
   remove_file, served_routes, set_disk_fault, set_peer, start, stored_rows, wait, write_file,
 }
 import server/two_worlds
-import ./fake_relay { FakeRelay, Relay }
+import ./fake_relay { FakeRelay, Relay, Trouble }
 import ./schema { Schema, Sender }
 
 fn with_server(scene: fn()) {
@@ -587,6 +587,61 @@ test "the report comes once a relay that was down for 5 hours is back"
   })
 }
 
+test "however the relay fails on reports, each summary comes in the second hour"
+    with scenarios, Relay = FakeRelay { mood: :well } {
+  set_time_limit(5m)
+  Relay.mood = :troubled(each(Trouble.all), 20_000)
+  (run_count, restarts) = each((1, true), (12, false))
+  with_fake_relay((ann, team) => {
+    began = Clock.now()
+    runs = List.filled_by(run_count, _ => run_path(team, upload(ann, team, "?\n".repeat(8000))))
+    for _ in 0..4 {
+      wait(30m, jumps: 30)
+      if restarts {
+        kill()
+        start([])
+      }
+    }
+
+    expect Relay.mails.all(it => it.at >= began + 1h and not it.text.contains("filename"))
+    for run in runs {
+      expect Relay.mails.count(it => it.text.replace("=\n", "").contains("{run}/report")) == 1
+      expect delivery_of(ann, run) == "sent_without_report"
+    }
+  })
+}
+
+// A try can take minutes, so the relay may recover between tries or in the middle of one.
+test "however the relay fails on all mail, and whenever it recovers, the report comes"
+    with scenarios, Relay = FakeRelay { mood: :well } {
+  set_time_limit(5m)
+  Relay.mood = :troubled(each(Trouble.all), 0)
+  minutes = each(90, 97, 104, 111)
+  with_fake_relay((ann, team) => {
+    run = run_path(team, upload(ann, team))
+    wait(1m * minutes, jumps: minutes)
+    Relay.mood = :well
+    wait(30m, jumps: 30)
+    expect ann.get(run).text_at("mail") == "sent"
+    expect Relay.mails.count(it => it.text.contains("filename")) == 1
+  })
+}
+
+test "a mail's hour of failing counts from its first failure, however late that is"
+    with scenarios, Relay = FakeRelay { mood: :troubled(:never_answers, 0) } {
+  with_fake_relay((ann, team) => {
+    run = run_path(team, upload(ann, team, "?\n".repeat(1000)))
+    _ = finished(ann, run)
+    kill()
+    wait(5h)
+    Relay.mood = :troubled(:hangs_up, 20_000)
+    start([])
+    wait(55m)
+    Relay.mood = :well
+    expect delivery_of(ann, run) == "sent" and Relay.mails.size == 1
+  })
+}
+
 test "an engineer is told if there's no room for a log or for its report" with scenarios {
   with_server(() => {
     kill()
@@ -656,7 +711,7 @@ test "a run of a damaged log is tried for 6 hours, and then its engineer is told
   })
 }
 
-test "a mail isn't given up while its summary could still be sent" with scenarios {
+test "the summary comes within two hours if the stored report is damaged" with scenarios {
   damage = each(Damage.all)
   with_server(() => {
     ann = sign_up("ann")
@@ -669,8 +724,8 @@ test "a mail isn't given up while its summary could still be sent" with scenario
 
     since = checkpoint()
     set_peer("smtp", :ok)
-    wait(73h)
-    expect delivery_of(ann, run) == "sent_without_report"
+    wait(2h)
+    expect ann.get(run).text_at("mail") == "sent_without_report"
     mails = since.outgoing_calls("MAIL ann@example.com")
     expect mails.size == 1 and mails[0].contains("Result: faults in 2 of 4 frames")
     expect not mails[0].contains("filename")
