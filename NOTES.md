@@ -60,7 +60,9 @@ None.
 
 ### Mail, runs and teams
 - A report of up to 1 MiB is attached as text, and a larger one is compressed with gzip.
-- If the report is over `MAX_ATTACHMENT_BYTES`, or the relay refuses it for good, the summary is mailed with the path to download it from. If anything else keeps the report from going, the summary only comes after 3 days of trying.
+- If the report is over `MAX_ATTACHMENT_BYTES`, or the relay refuses it for good, the summary is mailed with the path to download it from.
+- Once a report's mail has been failing for an hour, the summary is mailed in the same way, if the relay will take it, and comes within two hours of the first failure. Up to eight mails are tried at a time, so it can be later if the relay keeps dozens of reports waiting for minutes each.
+- A relay that's down or is deferring all mail gets the full report once it's back. If it recovers in the middle of a try, the summary may come just before the report, and the run's `mail` is `sent`.
 - The mail goes to the engineer who started the run, unless they leave the team or the log is deleted before the mail has been handed to the relay. After a crash it may come twice, with the same Message-ID.
 - A run that keeps failing is given up after 6 hours, or at once if the team's quota has no room for its report, and the engineer is mailed why. A mail is given up after 3 days. Both times count from the first failure.
 - A run stays queued for as long as the disk lacks room for its report or can't be written, or the server's memory is full. It looks for room at least every 10 minutes, and its 6 hours start afresh after such a wait.

@@ -22,7 +22,7 @@ each team, so one account can slow it down or fill its memory for everyone.
 | `TEAM_QUOTA_BYTES` | A team's room for logs, and again for reports, by default 100 GiB |
 | `HOST`, `PORT`, `DATA` | Where it listens and keeps its data, by default 127.0.0.1, 8080 and data/ |
 
-Data from before schemas had periods or ignore lists still opens. Going back to those versions takes a backup.
+Data from any earlier version still opens. Going back to one takes a backup.
 
 ## Using it
 
@@ -38,7 +38,8 @@ Publish a schema, and upload a log. This one wraps, replays a frame, and then dr
     printf '0.00 brake 0f11df\n0.01 brake 0011ee\n0.02 brake 0011ee\n0.03 brake 0211ec\n' > rig.log
     curl '127.0.0.1:8080/teams/TEAM/logs?name=rig.log&schema=1' --oauth2-bearer TOKEN -X POST -T rig.log
 
-The report comes by mail, and can be downloaded too.
+The report comes by mail, and can be downloaded too. If the relay refuses it, or has been failing on it for
+an hour, the summary comes with the path to download it from.
 
     curl -s 127.0.0.1:8080/teams/TEAM/logs/LOG/runs/RUN/report --oauth2-bearer TOKEN | gunzip
 
@@ -183,8 +184,9 @@ All of the proofs are about calls that return, and assume that the library's sto
 - That a period, a tolerance or an ignore list that breaks the schema's rules gets 400, and that a schema
   is fetched as it was published.
 - That with no ignore list, or an empty one, a report's tally and a mail are laid out as they were before.
-- That the summary still comes if the report can't be mailed, and that no mail goes to an engineer who has
-  left the team, or about a log that has been deleted.
+- That the summary comes within two hours if the report can't be mailed, and that the report still comes
+  after the relay has been failing on all mail.
+- That no mail goes to an engineer who has left the team, or about a log that has been deleted.
 - That a run is given up after 6 hours and a mail after 3 days, and that a damaged log gets no report.
 - That a run waits for as long as the disk lacks room for its report. That it waits out full memory too was
   only tried by hand.

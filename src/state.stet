@@ -51,9 +51,12 @@ pub data Run {
   requested_at: Moment,
   stage: Stage = :queued,
   delivery: Delivery = :pending,
+  first_mail_failure: Moment? = none,
 }
 
 pub fn Run.is_finished(self) -> Bool { @stage is :done(_, _) | :failed(_) }
+
+pub fn Run.is_awaiting_mail(self) -> Bool { @is_finished() and @delivery is :pending }
 
 pub data RunId { team: Text, log: Text, run: Text }
 pub RunId is Json { is_saved = true }
@@ -136,6 +139,7 @@ pub State is saved_state.Stored {
           and schemas.has((team, run.schema_version))
           and run.stage is :queued
           and run.delivery is :pending
+          and run.first_mail_failure is none
     })
 
     kept_starts_queued = tx.keeps_rule(
@@ -160,10 +164,13 @@ pub State is saved_state.Stored {
   }
 }
 
-// Only a run's stage changes until it finishes. After that only its delivery does, and just once.
+// Only a run's stage changes until it finishes. After that, only its mail's first failure and its
+// delivery are recorded, each just once.
 fn Run.may_become(self, next: Run) -> Bool {
   if @is_finished() {
-    return @delivery is :pending and next == Run { ..self, delivery: next.delivery }
+    first_mail_failure = @first_mail_failure else next.first_mail_failure
+    return @delivery is :pending
+      and next == Run { ..self, delivery: next.delivery, first_mail_failure }
   }
 
   is_next_stage = match next.stage {

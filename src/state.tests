@@ -91,6 +91,7 @@ test "a run starts in the queue, for its engineer and a published schema" {
     Run { ..anns_run(), engineer: "bo" },
     Run { ..anns_run(), schema_version: 2 },
     Run { ..anns_run(), delivery: :sent },
+    Run { ..anns_run(), first_mail_failure: Moment.epoch() },
   )
   expect is_allowed("ann", state => state.runs.put(("red", "a", "2"), Private("red", run)))
     == (run == anns_run())
@@ -161,4 +162,13 @@ test "what became of a run's mail is recorded once, after the run has finished" 
     Run { ..failed, delivery: :sent },
     Run { ..failed, delivery: each(:pending, :not_sent) },
   )
+}
+
+test "a mail's first failure is recorded once, while the mail is awaited" {
+  (failed, at) = (anns_run(:failed(:no_room)), Moment.epoch())
+  failing = Run { ..failed, first_mail_failure: at }
+  expect may_rewrite(failed, failing) and may_rewrite(failing, Run { ..failing, delivery: :sent })
+  expect not may_rewrite(failing, Run { ..failing, first_mail_failure: each(none, at + 1s) })
+  expect not may_rewrite(anns_run(), failing)
+  expect not may_rewrite(Run { ..failed, delivery: :sent }, Run { ..failing, delivery: :sent })
 }
