@@ -7,6 +7,10 @@ import server/store
 import ./schema { Schema }
 import ./tally { Summary }
 
+// A log is deleted along with its runs, in one change. That takes time and memory for each run, and
+// has to fit in the little that's spare when memory is full.
+pub const max_runs_per_log = 100
+
 pub type Name = Text
   where 1 <= it.size <= 200 and not it.chars.any(c => c.is_unsafe_to_print()),
     "must be one line of 1 to 200 bytes"
@@ -130,6 +134,13 @@ pub State is saved_state.Stored {
     kept_with_log =
       tx.keeps_rule("a run is kept for just as long as its log", has_log and none_left)
     proved require kept_with_log
+
+    few_enough = runs.all_changes(before.runs, ((team, log, _), old_row, _) => {
+      old_row is not none or runs.count_under((team, log)) <= max_runs_per_log
+    })
+
+    kept_few_enough = tx.keeps_rule("a log gets no more runs than can be deleted", few_enough)
+    proved require kept_few_enough
 
     starts_queued = runs.all_changes(before.runs, ((team, _, _), old_row, new_row) => {
       stored = new_row else return true

@@ -84,6 +84,15 @@ test "a run is kept for just as long as its log" {
   })
 }
 
+test "a log gets no more runs than can be deleted" {
+  count = each(100, 101)
+  was_allowed = is_allowed("ann", state => {
+    for i in 0..count { state.runs.put(("red", "a", "{i}"), run_of("red")) }
+  })
+
+  expect was_allowed == (count == 100)
+}
+
 test "a run starts in the queue, for its engineer and a published schema" {
   run = each(
     anns_run(),
