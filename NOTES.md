@@ -20,6 +20,7 @@ None.
 11. An ignored frame is never reported as a fault.
 12. With no `ignore` list, or an empty one, reports and mails are exactly as they were before there were lists.
 13. A run is never given up for lack of room on the disk.
+14. Within the limits, deleting a log never fails because of its runs.
 
 ## Other rules
 ### Frames
@@ -70,4 +71,4 @@ None.
 - Anyone who can reach the service and confirm an address can sign up and start a team. There's no way to reset a password or to delete an account or a team.
 - A team's engineers all have the same rights, and the last one can't leave. They can add anyone who has signed up, without asking them, which also shows whether an address has an account.
 - An engineer can start 20 teams. A team can have 200 engineers, 1,000 schema versions and 10,000 runs.
-- The limits are for each team, and not for each account, so one engineer's teams can take all four workers or fill the server's memory, where runs are kept. Every team's uploads then get 507, and so may deleting a log with thousands of runs, until `STET_MEMORY` is raised. With 256 senders, deleting a log that has nearly 10,000 runs can also get 422, for taking too long.
+- The limits are for each team, and not for each account, so one engineer's teams can take all four workers or fill the server's memory, where runs are kept. Every team's uploads then get 507, until logs are deleted or `STET_MEMORY` is raised.

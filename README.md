@@ -87,6 +87,8 @@ are read to the microsecond, and have to be under 10^12 seconds.
 | `GET /teams/:team/logs/:log/runs/:run` | The run's `status`, `result`, `tally` and `mail`. `…/report` is its report |
 | `GET /healthz` | Whether the server is ready |
 
+**A log can have 100 runs,** counting its first. A further one gets 409, so upload the log again.
+
 Teams, logs and runs are listed in pages: pass a reply's `next` as `?from=`. A write that's sent again
 with the same `idempotency-key` header is only done once.
 
@@ -162,6 +164,7 @@ before it's saved. They cover the records of logs and reports, and leave the fil
 
 - Only a team's engineers change the team, add to it or delete its logs. A job can only move a run forward.
 - Schemas and logs are never edited, and a run is kept for just as long as its log.
+- A log is never given more than 100 runs.
 - A run starts in the queue, for the engineer who asked and a published schema version. Those two and its
   date never change.
 - Once a run has finished, its tally and report, or its failure, never change. What became of its mail is
@@ -190,7 +193,8 @@ All of the proofs are about calls that return, and assume that the library's sto
 - That a run is given up after 6 hours and a mail after 3 days, and that a damaged log gets no report.
 - That a run waits for as long as the disk lacks room for its report. That it waits out full memory too was
   only tried by hand.
-- The limits on teams, engineers, schema versions, runs and disk space.
+- The limits on teams, engineers, schema versions, a team's runs and disk space.
+- That a log with 100 runs can be deleted, even when memory or the disk is full.
 - That a team's own lists, and the replies to its writes, show nothing of another team's rows. How long a
   reply takes isn't checked.
 - That another team's run doesn't wait for one team's backlog. It can be slowed by it.

@@ -17,7 +17,7 @@ import server/work_queue
 import ./access { Viewer, Work }
 import ./mailing
 import ./report
-import ./state { database, Findings, Run, RunId, State }
+import ./state { database, Findings, max_runs_per_log, Run, RunId, State }
 import ./stored_files
 
 const worker_count = 4
@@ -72,6 +72,10 @@ pub fn start_run(
   schema_version: Int,
 ) -> Text {
   require_can_start(state, viewer, schema_version)
+  if state.runs.count_under((viewer.team(), log)) >= max_runs_per_log {
+    fail error.conflict("the log has too many reports, so upload it again", code: "too_many_runs")
+  }
+
   id = RunId { team: viewer.team(), log, run: tx.new_id() }
   run = Run { schema_version, engineer: tx.user_id, requested_at: tx.now }
   state.runs.insert(id.key(), Private(id.team, run))

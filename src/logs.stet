@@ -92,6 +92,7 @@ fn delete(caller: SignedIn<Text>, request: Request, team: Str, log: Str) -> Resp
     _ = access.writer_for(state, tx, caller, team).open(state.logs.get((team, log)))
     state.logs.remove((team, log))
     _ = state.runs.remove_range(:under((team, log)))
+    tx.allow_when_full()
     http.empty(204)
   })
 }

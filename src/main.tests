@@ -401,6 +401,21 @@ test "a log that's deleted as it's run again leaves nothing behind" with scenari
   })
 }
 
+test "a log has up to 100 runs, and can be deleted with them on a full disk" with scenarios {
+  with_server(() => {
+    ann = sign_up("ann")
+    team = team_with_schema(ann)
+    log = "{team}/logs/{upload(ann, team).text_at("log")}"
+    replies = tasks.map_index(102, _ => ann.post("{log}/runs", `{"schema":1}`))
+    expect replies.count(it => it.status() == 202) == 99
+    expect replies.count(it => it.status() == 409 and it.contains("too_many_runs")) == 3
+
+    wait(each(0s, 1m))
+    set_free_bytes(0)
+    expect ann.delete(log).status() == 204 and stored_rows("runs").is_empty()
+  })
+}
+
 test "one team's backlog doesn't hold up another team" with scenarios {
   with_server(() => {
     (ann, bo) = (sign_up("ann"), sign_up("bo"))

@@ -2,6 +2,7 @@
 """Deletes logs that have as many runs as they can get, under the largest schema."""
 import json
 import os
+import time
 
 from harness import Service, layout, line
 
@@ -25,11 +26,18 @@ def run_until_refused(log):
         runs.append(f"{log}/runs/{json.loads(reply)['run']}")
 
 
+def catch_up(runs):
+    """A backlog of hundreds gets 503 once memory is half full. When it's full, a run may not finish."""
+    deadline = time.monotonic() + 10
+    while runs and service.call("GET", runs[-1])["status"] == "queued" and time.monotonic() < deadline:
+        time.sleep(0.05)
+
+
 with Service() as service:
     service.call("POST", service.team + "/schemas", SCHEMA)
     _, log = upload(service.team)
     status, runs = run_until_refused(log)
-    assert status == 409
+    assert (status, len(runs)) == (409, 99)
     service.mailed(runs[-1])
     assert service.send("DELETE", log) == (204, b"")
     assert all(service.send("GET", run)[0] == 404 for run in runs)
@@ -45,7 +53,9 @@ with Service() as service:
     logs = []
     while (uploaded := upload(service.team))[0] == 202:
         logs.append(uploaded[1])
-        assert run_until_refused(uploaded[1])[0] in (409, 507)
+        status, runs = run_until_refused(uploaded[1])
+        assert (status, len(runs)) == (409, 99) or status == 507
+        catch_up(runs)
     assert uploaded[0] == 507
 
     for log in logs:
