@@ -71,4 +71,5 @@ None.
 - Anyone who can reach the service and confirm an address can sign up and start a team. There's no way to reset a password or to delete an account or a team.
 - A team's engineers all have the same rights, and the last one can't leave. They can add anyone who has signed up, without asking them, which also shows whether an address has an account.
 - An engineer can start 20 teams. A team can have 200 engineers, 1,000 schema versions and 10,000 runs.
+- A log that got more than 100 runs before there was a limit keeps them, and can be deleted too. Its oldest runs go first, so if that's cut short, it keeps at least its newest 100, and can be deleted again.
 - The limits are for each team, and not for each account, so one engineer's teams can take all four workers or fill the server's memory, where runs are kept. Every team's uploads then get 507, until logs are deleted or `STET_MEMORY` is raised.

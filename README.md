@@ -163,8 +163,8 @@ printing a checksum in hex, saving the tally and the report with the right run, 
 before it's saved. They cover the records of logs and reports, and leave the files' bytes to the library.
 
 - Only a team's engineers change the team, add to it or delete its logs. A job can only move a run forward.
-- Schemas and logs are never edited, and a run is kept for just as long as its log.
-- A log is never given more than 100 runs.
+- Schemas and logs are never edited, and a log is never given more than 100 runs.
+- A run is kept for just as long as its log, unless that has more than 100 from before there was a limit.
 - A run starts in the queue, for the engineer who asked and a published schema version. Those two and its
   date never change.
 - Once a run has finished, its tally and report, or its failure, never change. What became of its mail is
@@ -194,7 +194,8 @@ All of the proofs are about calls that return, and assume that the library's sto
 - That a run waits for as long as the disk lacks room for its report. That it waits out full memory too was
   only tried by hand.
 - The limits on teams, engineers, schema versions, a team's runs and disk space.
-- That a log with 100 runs can be deleted, even when memory or the disk is full.
+- That a log with 100 runs can be deleted, even when memory or the disk is full. Deleting an older one with
+  thousands was tried by hand.
 - That a team's own lists, and the replies to its writes, show nothing of another team's rows. How long a
   reply takes isn't checked.
 - That another team's run doesn't wait for one team's backlog. It can be slowed by it.

@@ -9,7 +9,7 @@ import ./access
 import ./checking
 import ./paging { Page }
 import ./runs { Started }
-import ./state { BusLog, database, Name, State }
+import ./state { BusLog, database, max_runs_per_log, Name, State }
 
 // That's about eight hours of a CAN bus at full load.
 const max_log_bytes = 4 << 30
@@ -18,7 +18,10 @@ pub fn add_routes(edit router: http.Router<Text>) {
   uploading = http.Options { max_body: max_log_bytes, stream_body: true, time_limit: 8h }
   router.with(uploading, group => group.write_stream("POST /teams/:team/logs", upload))
   router.read("GET /teams/:team/logs", list)
-  router.write("DELETE /teams/:team/logs/:log", delete)
+  router.with(
+    http.Options { time_limit: 10m },
+    group => group.write("DELETE /teams/:team/logs/:log", delete),
+  )
 }
 
 pub data LogView is Json { id: Text, name: Text, bytes: Int, sha256: Text, uploaded_at: Moment }
@@ -88,6 +91,15 @@ pub fn list_in(
 }
 
 fn delete(caller: SignedIn<Text>, request: Request, team: Str, log: Str) -> Response {
+  // A log from before there was a limit can have more runs than one change can remove.
+  while database.state().runs.count_under((team, log)) > max_runs_per_log {
+    database.change(caller, (state, tx) => {
+      _ = access.writer_for(state, tx, caller, team)
+      remove_extra_runs(edit state, team, log)
+      tx.allow_when_full()
+    })
+  }
+
   database.write(request, caller, (state, tx) => {
     _ = access.writer_for(state, tx, caller, team).open(state.logs.get((team, log)))
     state.logs.remove((team, log))
@@ -95,4 +107,12 @@ fn delete(caller: SignedIn<Text>, request: Request, team: Str, log: Str) -> Resp
     tx.allow_when_full()
     http.empty(204)
   })
+}
+
+// Removes the oldest of a log's runs that are over the limit, as many as fit in a change.
+fn remove_extra_runs(edit state: State, team: Str, log: Str) {
+  extra = state.runs.count_under((team, log)) - max_runs_per_log
+  if extra > 0 {
+    _ = state.runs.remove_range(:under((team, log)), limit: min(extra, max_runs_per_log))
+  }
 }

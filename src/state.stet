@@ -125,10 +125,12 @@ pub State is saved_state.Stored {
       tx.keeps_rule("a team's engineers start its runs, and jobs carry them out", runs_owned)
     proved require kept_runs_owned
 
-    has_log = runs.all_changes(
-      before.runs,
-      ((team, log, _), _, new_row) => logs.has((team, log)) == (new_row is not none),
-    )
+    // A log from before there was a limit has to lose its extra runs before it can be deleted.
+    has_log = runs.all_changes(before.runs, ((team, log, _), _, new_row) => {
+      logs.has((team, log)) == (new_row is not none)
+        or new_row is none and before.runs.count_under((team, log)) > max_runs_per_log
+    })
+
     none_left =
       logs.all_changes(before.logs, (key, _, _) => logs.has(key) or runs.count_under(key) == 0)
     kept_with_log =

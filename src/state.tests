@@ -84,6 +84,20 @@ test "a run is kept for just as long as its log" {
   })
 }
 
+test "only a log that's over the limit can lose a run and be kept" {
+  count = each(100, 101)
+  var before = State {}
+  before.teams.put("red", Team { name: "Red", founder: "ann", engineers: ["ann"] })
+  before.logs.put(("red", "a"), log_of("red", "old"))
+  for i in 0..count { before.runs.put(("red", "a", "{i}"), run_of("red")) }
+
+  user = each("ann", "bo", "")
+  var after = copy before, tx = saved_state.fake_tx(user, Moment.epoch())
+  after.runs.remove(("red", "a", "0"))
+  saved_state.run_rules(before, after, edit tx)
+  expect (tx.broken_rule is none) == (count == 101 and user == "ann")
+}
+
 test "a log gets no more runs than can be deleted" {
   count = each(100, 101)
   was_allowed = is_allowed("ann", state => {
