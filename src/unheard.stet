@@ -63,11 +63,13 @@ pub proof fn conforming_log_has_no_long_silence(
   require 0 <= at < schema.senders.size
 
   spec layout = schema.senders[at]
+
   require any frame in frames { frame is some(earlier) and earlier.micros <= from }
   require any frame in frames { frame is some(later) and later.micros >= to }
   require every frame in frames {
     not (frame is some(own) and own.sender == layout.name and from < own.micros < to)
   }
+
   claim if report.verdict(summary).starts_with("conforms") { may_wait(layout, to - from) }
 
   if report.verdict(summary).starts_with("conforms") and not may_wait(layout, to - from) {
@@ -124,10 +126,12 @@ proof fn faultless_frames_cross_no_silence(
 
   spec layout = schema.senders[at]
   spec times = times_of(layout.name, frames)
+
   require not may_wait(layout, to - from)
   require every frame in frames {
     not (frame is some(own) and own.sender == layout.name and from < own.micros < to)
   }
+
   claim (every time in times { time <= from }) or every time in times { time >= to }
 
   if frames.size > 0 {
