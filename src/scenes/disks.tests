@@ -3,10 +3,9 @@ import server/scenarios {
   DiskFault, TestClient, checkpoint, kill, last_as_reply, main_host, remove_file, set_disk_fault,
   set_peer, start, wait, write_file,
 }
-import /src/main { with_server }
 import ./steps {
-  delivery_of, finished, run_path, sample_log, set_free_bytes, sign_up, team_with_schema, unzip,
-  upload,
+  delivery_of, finished, log_path, run_again, run_path, sample_log, set_free_bytes, unzip, upload,
+  with_team,
 }
 
 // Uploads a log, and leaves this much of the disk free before it can be checked.
@@ -32,11 +31,9 @@ fn damage_stored(contents: [u8], damage: Damage, part: [u8], changed_to: [u8]) {
 }
 
 test "an engineer is told if there's no room for a log or for its report" with scenarios {
-  with_server(() => {
+  with_team((ann, team) => {
     kill()
     start(["TEAM_QUOTA_BYTES=100"])
-    ann = sign_up("ann")
-    team = team_with_schema(ann)
     expect upload(ann, team, "?".repeat(101)).text_at("error") == "over_quota"
 
     since = checkpoint()
@@ -49,9 +46,7 @@ test "an engineer is told if there's no room for a log or for its report" with s
 
 test "a run outlasts a disk that fails for longer than 6 hours" with scenarios {
   fault = each(DiskFault.full, :error)
-  with_server(() => {
-    ann = sign_up("ann")
-    team = team_with_schema(ann)
+  with_team((ann, team) => {
     set_disk_fault(:slow(500ms))
     run = run_path(team, upload(ann, team))
     set_disk_fault(fault)
@@ -63,9 +58,7 @@ test "a run outlasts a disk that fails for longer than 6 hours" with scenarios {
 }
 
 test "a run waits for days on a nearly full disk, and is mailed once there's room" with scenarios {
-  with_server(() => {
-    ann = sign_up("ann")
-    team = team_with_schema(ann)
+  with_team((ann, team) => {
     since = checkpoint()
     run = upload_and_fill_disk(ann, team, sample_log, free_bytes: 900_000)
     for time in [8h, 96h] {
@@ -86,9 +79,7 @@ const shortages = [0, 630, 20_000, 1 << 20]
 test "however the disk's room comes and goes, no run is given up" with scenarios {
   set_time_limit(5m)
   (first, second, restarts) = (each(shortages), each(shortages), each(false, true))
-  with_server(() => {
-    ann = sign_up("ann")
-    team = team_with_schema(ann)
+  with_team((ann, team) => {
     run = upload_and_fill_disk(ann, team, sample_log, first)
     wait(7h, jumps: 10)
     set_free_bytes(second)
@@ -104,9 +95,7 @@ test "however the disk's room comes and goes, no run is given up" with scenarios
 test "a run waits while the disk has room for only part of its report" with scenarios {
   set_time_limit(5m)
   free_bytes = each(1_300_000, 1_900_000)
-  with_server(() => {
-    ann = sign_up("ann")
-    team = team_with_schema(ann)
+  with_team((ann, team) => {
     run = upload_and_fill_disk(ann, team, "?\n".repeat(400_000), free_bytes)
     wait(8h, jumps: 4)
     expect ann.get(run).text_at("status") == "queued"
@@ -117,13 +106,11 @@ test "a run waits while the disk has room for only part of its report" with scen
 
 test "a run of a damaged log is tried for 6 hours, and then its engineer is told" with scenarios {
   damage = each(Damage.all)
-  with_server(() => {
-    ann = sign_up("ann")
-    team = team_with_schema(ann)
+  with_team((ann, team) => {
     uploaded = upload(ann, team)
     expect delivery_of(ann, run_path(team, uploaded)) == "sent"
     damage_stored(sample_log, damage, part: "0211ec", changed_to: "0111ed")
-    run = run_path(team, ann.post("{team}/logs/{uploaded.text_at("log")}/runs", `{"schema":1}`))
+    run = run_path(team, run_again(ann, log_path(team, uploaded)))
 
     since = checkpoint()
     wait(5h + 50m)
@@ -138,9 +125,7 @@ test "a run of a damaged log is tried for 6 hours, and then its engineer is told
 
 test "the summary comes within two hours if the stored report is damaged" with scenarios {
   damage = each(Damage.all)
-  with_server(() => {
-    ann = sign_up("ann")
-    team = team_with_schema(ann)
+  with_team((ann, team) => {
     set_peer("smtp", :down)
     run = run_path(team, upload(ann, team))
     _ = finished(ann, run)
@@ -161,9 +146,7 @@ test "the summary comes within two hours if the stored report is damaged" with s
 // full disk, a failed sync, or trouble with the relay.
 test "whatever fails, an upload is kept once and its whole report is mailed" with scenarios {
   set_time_limit(5m)
-  with_server(() => {
-    ann = sign_up("ann")
-    team = team_with_schema(ann)
+  with_team((ann, team) => {
     uploader = ann.with_header("idempotency-key", "first upload")
     since = checkpoint()
     first = simulate(() => {

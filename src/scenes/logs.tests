@@ -3,13 +3,12 @@ import tasks
 import server/scenarios {
   becomes_true, count_files_containing, power_loss, start, stored_rows, wait,
 }
-import /src/main { with_server }
-import ./steps { add_engineer, sample_log, set_free_bytes, sign_up, team_with_schema, upload }
+import ./steps {
+  add_engineer, log_path, run_again, sample_log, set_free_bytes, sign_up, upload, with_team,
+}
 
 test "a log is kept through a power failure, until it's deleted" with scenarios {
-  with_server(() => {
-    ann = sign_up("ann")
-    team = team_with_schema(ann)
+  with_team((ann, team) => {
     id = upload(ann, team).text_at("log")
 
     power_loss()
@@ -24,9 +23,8 @@ test "a log is kept through a power failure, until it's deleted" with scenarios 
 }
 
 test "someone who is removed while they upload saves nothing" with scenarios {
-  with_server(() => {
-    (ann, bo) = (sign_up("ann"), sign_up("bo"))
-    team = team_with_schema(ann)
+  with_team((ann, team) => {
+    bo = sign_up("bo")
     bo_in_team = add_engineer(ann, team, "bo")
     (uploaded, _) = tasks.all(
       () => upload(bo.with_slow_body(10s), team),
@@ -41,12 +39,10 @@ test "someone who is removed while they upload saves nothing" with scenarios {
 }
 
 test "a log that's deleted as it's run again leaves nothing behind" with scenarios {
-  with_server(() => {
-    ann = sign_up("ann")
-    team = team_with_schema(ann)
-    log = "{team}/logs/{upload(ann, team).text_at("log")}"
+  with_team((ann, team) => {
+    log = log_path(team, upload(ann, team))
     (again, deleted) = simulate(only: [], () => {
-      replies = tasks.all(() => ann.post("{log}/runs", `{"schema":1}`), () => ann.delete(log))
+      replies = tasks.all(() => run_again(ann, log), () => ann.delete(log))
       wait(5s)
       replies
     })
@@ -57,11 +53,9 @@ test "a log that's deleted as it's run again leaves nothing behind" with scenari
 }
 
 test "a log has up to 100 runs, and can be deleted with them on a full disk" with scenarios {
-  with_server(() => {
-    ann = sign_up("ann")
-    team = team_with_schema(ann)
-    log = "{team}/logs/{upload(ann, team).text_at("log")}"
-    replies = tasks.map_index(102, _ => ann.post("{log}/runs", `{"schema":1}`))
+  with_team((ann, team) => {
+    log = log_path(team, upload(ann, team))
+    replies = tasks.map_index(102, _ => run_again(ann, log))
     expect replies.count(it => it.status() == 202) == 99
     expect replies.count(it => it.status() == 409 and it.contains("too_many_runs")) == 3
 

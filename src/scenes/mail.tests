@@ -2,10 +2,11 @@
 import server/scenarios {
   TestClient, checkpoint, consistently, kill, last_as_reply, set_peer, start, wait,
 }
-import /src/main { with_server, with_server_and_fake_relay }
+import /src/main { with_server_and_fake_relay }
 import ./fake_relay { FakeRelay, Relay, Trouble }
 import ./steps {
   add_engineer, delivery_of, finished, run_path, sign_up, team_with_schema, unzip, upload,
+  with_team,
 }
 
 // Plays a scene in which Ann has a team, and mail goes to the fake relay.
@@ -20,9 +21,8 @@ fn with_fake_relay(scene: fn(TestClient, Text)) {
 }
 
 test "the summary and the report are mailed once, to the engineer who asked" with scenarios {
-  with_server(() => {
-    (ann, bo) = (sign_up("ann"), sign_up("bo"))
-    team = team_with_schema(ann)
+  with_team((ann, team) => {
+    bo = sign_up("bo")
     _ = add_engineer(ann, team, "bo")
     since = checkpoint()
     run = run_path(team, upload(bo, team))
@@ -39,11 +39,9 @@ test "the summary and the report are mailed once, to the engineer who asked" wit
 }
 
 test "a report that's too large to mail is replaced by where to download it" with scenarios {
-  with_server(() => {
+  with_team((ann, team) => {
     kill()
     start(["MAX_ATTACHMENT_BYTES=1000"])
-    ann = sign_up("ann")
-    team = team_with_schema(ann)
     since = checkpoint()
     expect delivery_of(ann, run_path(team, upload(ann, team, "?\n".repeat(50)))) == "sent"
     expect last_as_reply(since.outgoing_calls("MAIL")).contains("report.txt.gz")
@@ -58,9 +56,8 @@ test "a report that's too large to mail is replaced by where to download it" wit
 
 test "a report waits out the relay's outage, and isn't mailed to someone who has left"
     with scenarios {
-  with_server(() => {
-    (ann, bo) = (sign_up("ann"), sign_up("bo"))
-    team = team_with_schema(ann)
+  with_team((ann, team) => {
+    bo = sign_up("bo")
     bo_in_team = add_engineer(ann, team, "bo")
     set_peer("smtp", :down)
     (for_ann, for_bo) = (run_path(team, upload(ann, team)), run_path(team, upload(bo, team)))
@@ -76,9 +73,7 @@ test "a report waits out the relay's outage, and isn't mailed to someone who has
 
 // A relay that's over its sending limit may answer 554, just as one that bans attachments does.
 test "a report is still attached after the relay has refused all mail for a while" with scenarios {
-  with_server(() => {
-    ann = sign_up("ann")
-    team = team_with_schema(ann)
+  with_team((ann, team) => {
     set_peer("smtp", :status(each(451, 554)))
     run = run_path(team, upload(ann, team))
     wait(1h)
@@ -88,9 +83,7 @@ test "a report is still attached after the relay has refused all mail for a whil
 }
 
 test "a mail is tried for 3 days, and then given up" with scenarios {
-  with_server(() => {
-    ann = sign_up("ann")
-    team = team_with_schema(ann)
+  with_team((ann, team) => {
     set_peer("smtp", each(:down, :stall, :status(451)))
     run = run_path(team, upload(ann, team))
     wait(20m)  // The days count from the first failure, which a longer wait's jumps would put off.

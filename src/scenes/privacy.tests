@@ -6,16 +6,16 @@ import server/scenarios { anonymous, served_routes }
 import server/two_worlds
 import /src/main { with_server }
 import ./steps {
-  add_engineer, brake_with, delivery_of, finished, publish, publish_ignoring, run_path, sign_up,
-  start_team, team_with_schema, upload,
+  add_engineer, delivery_of, finished, publish, run_path, sender, sign_up, start_team,
+  team_with_schema, upload, with_team,
 }
 
 // Creates one team, for the tests below. They find each route by themselves.
 fn set_up_customer(name: Str) -> Customer {
   (owner, colleague, leaver) = (sign_up(name), sign_up("{name}.stays"), sign_up("{name}.leaves"))
   team = start_team(owner)
-  timed = brake_with(`,"period_ms":10,"tolerance_percent":5`).replace("brake", name)
-  expect publish_ignoring(owner, team, json.encode(["{name}.tester"]), timed).status() == 201
+  timed = sender(name, timing: `,"period_ms":10,"tolerance_percent":5`)
+  expect publish(owner, team, [timed], ignore: json.encode(["{name}.tester"])).status() == 201
   _ = finished(owner, run_path(team, upload(owner, team)))
 
   // The test has the owner repeat the first request to each route, so those mustn't be about the
@@ -32,9 +32,7 @@ test "each route keeps teams apart" with scenarios {
 }
 
 test "each route under /teams refuses a caller who isn't signed in" with scenarios {
-  with_server(() => {
-    ann = sign_up("ann")
-    team = team_with_schema(ann)
+  with_team((ann, team) => {
     uploaded = upload(ann, team)
     routes = served_routes().filter(((_, pattern)) => pattern.starts_with("/teams"))
     expect routes.size >= 15
@@ -58,7 +56,7 @@ test "an outsider can't tell that a team has a schema, a log or a report" with s
     (anns, bos) = (team_with_schema(ann), team_with_schema(bo))
     _ = finished(bo, run_path(bos, upload(bo, bos)))
     secret = worlds.secretly(owner: ann, outsiders: [bo], () => {
-      expect publish(ann, anns, sender: "prototype").int_at("version") == 2
+      expect publish(ann, anns, [sender("prototype")]).int_at("version") == 2
       uploaded = upload(ann, anns)
       expect delivery_of(ann, run_path(anns, uploaded)) == "sent"
       uploaded

@@ -3,15 +3,13 @@ import tasks
 import server/scenarios { checkpoint, kill, last_as_reply, set_disk_fault, start }
 import /src/main { with_server }
 import ./steps {
-  brake_with, delivery_of, finished, publish, publish_ignoring, publish_json, run_path, sign_up,
-  start_team, team_with_schema, unzip, upload,
+  delivery_of, finished, log_path, publish, run_again, run_path, sender, sign_up, start_team,
+  team_with_schema, unzip, upload, with_new_team, with_team,
 }
 
 test "an uploaded log is checked, and its report can be downloaded" with scenarios {
-  with_server(() => {
-    ann = sign_up("ann")
+  with_team((ann, team) => {
     expect upload(ann, start_team(ann)).status() == 404  // That team has no schema.
-    team = team_with_schema(ann)
     run = run_path(team, upload(ann, team))
 
     shown = finished(ann, run)
@@ -32,41 +30,35 @@ test "an uploaded log is checked, and its report can be downloaded" with scenari
 }
 
 test "an empty log doesn't conform" with scenarios {
-  with_server(() => {
-    ann = sign_up("ann")
-    team = team_with_schema(ann)
+  with_team((ann, team) => {
     expect finished(ann, run_path(team, upload(ann, team, ""))).text_at("result")
       == "the log has no frames"
   })
 }
 
 test "a kept log is run again against a newer schema, and both reports stay" with scenarios {
-  with_server(() => {
-    ann = sign_up("ann")
-    team = team_with_schema(ann)
+  with_team((ann, team) => {
     uploaded = upload(ann, team, "0 brake 000000ff")
-    runs = "{team}/logs/{uploaded.text_at("log")}/runs"
-    expect ann.post(runs, `{"schema":2}`).status() == 404
+    log = log_path(team, uploaded)
+    expect run_again(ann, log, schema: 2).status() == 404
 
     kill()
     start([])
-    expect publish(ann, team, length: 4).int_at("version") == 2
-    second = run_path(team, ann.post(runs, `{"schema":2}`))
+    expect publish(ann, team, [sender("brake", length: 4)]).int_at("version") == 2
+    second = run_path(team, run_again(ann, log, schema: 2))
     expect finished(ann, second).text_at("result") == "conforms, with no faults in 1 frame"
     expect finished(ann, run_path(team, uploaded)).int_at("tally.total.wrong_length") == 1
-    expect ann.get(runs).int_at("items.0.schema") == 2
-      and ann.get(runs).int_at("items.1.schema") == 1
+    expect ann.get("{log}/runs").int_at("items.0.schema") == 2
+      and ann.get("{log}/runs").int_at("items.1.schema") == 1
   })
 }
 
 test "a silence is in the run, the report and the mail, under a schema with a period"
     with scenarios {
-  with_server(() => {
-    ann = sign_up("ann")
-    team = start_team(ann)
-    horn = brake_with("").replace("brake", "horn")
-    expect publish_json(ann, team, [brake_with(`,"period_ms":10`), horn]).status() == 201
-    expect publish_json(ann, team, [brake_with(""), horn]).status() == 201
+  with_new_team((ann, team) => {
+    horn = sender("horn")
+    expect publish(ann, team, [sender("brake", timing: `,"period_ms":10`), horn]).status() == 201
+    expect publish(ann, team, [sender("brake"), horn]).status() == 201
 
     since = checkpoint()
     uploaded =
@@ -83,23 +75,21 @@ test "a silence is in the run, the report and the mail, under a schema with a pe
     expect received.contains("brake: 2 frames (2 ok), and 2 silences")
     expect received.contains("frame 2, line 2, time 0.50, brake: silent for the first 0.500000 s")
 
-    again = run_path(team, ann.post("{team}/logs/{uploaded.text_at("log")}/runs", `{"schema":2}`))
+    again = run_path(team, run_again(ann, log_path(team, uploaded), schema: 2))
     expect finished(ann, again).text_at("result") == "conforms, with no faults in 4 frames"
     expect not unzip(ann.get("{again}/report").bytes()).contains("silen")
   })
 }
 
 test "a kept log conforms once its schema ignores the tester" with scenarios {
-  with_server(() => {
-    ann = sign_up("ann")
-    team = team_with_schema(ann)
-    expect publish_ignoring(ann, team, "[]").int_at("version") == 2
-    expect publish_ignoring(ann, team, `["tester"]`).int_at("version") == 3
-    log =
+  with_team((ann, team) => {
+    expect publish(ann, team, ignore: "[]").int_at("version") == 2
+    expect publish(ann, team, ignore: `["tester"]`).int_at("version") == 3
+    lines =
       "0.00 brake 0000ff\n0.004 tester 02\n0.005 tester 02\n0.01 brake 0101fd\n0.02 brake 0202fb"
-    uploaded = upload(ann, team, log)
-    runs = "{team}/logs/{uploaded.text_at("log")}/runs"
-    for run in [run_path(team, uploaded), run_path(team, ann.post(runs, `{"schema":2}`))] {
+    uploaded = upload(ann, team, lines)
+    log = log_path(team, uploaded)
+    for run in [run_path(team, uploaded), run_path(team, run_again(ann, log, schema: 2))] {
       expect delivery_of(ann, run) == "sent"
       expect ann.get(run).text_at("result") == "faults in 2 of 5 frames"
       expect ann.get(run).int_at("tally.total.ignored") == 0
@@ -109,7 +99,7 @@ test "a kept log conforms once its schema ignores the tester" with scenarios {
     kill()
     start([])
     since = checkpoint()
-    run = run_path(team, ann.post(runs, `{"schema":3}`))
+    run = run_path(team, run_again(ann, log, schema: 3))
     expect delivery_of(ann, run) == "sent"
     shown = ann.get(run)
     expect shown.text_at("result") == "conforms, with no faults in 5 frames; 2 frames ignored"
@@ -126,12 +116,12 @@ test "one team's backlog doesn't hold up another team" with scenarios {
   with_server(() => {
     (ann, bo) = (sign_up("ann"), sign_up("bo"))
     (busy, quiet) = (team_with_schema(ann), team_with_schema(bo))
-    runs = "{busy}/logs/{upload(ann, busy).text_at("log")}/runs"
+    log = log_path(busy, upload(ann, busy))
 
     // Computing takes no time in a scene, but saving a report now does.
     set_disk_fault(:slow(500ms))
-    _ = tasks.map_index(30, _ => ann.post(runs, `{"schema":1}`))
+    _ = tasks.map_index(30, _ => run_again(ann, log))
     expect finished(bo, run_path(quiet, upload(bo, quiet))).text_at("status") == "done"
-    expect ann.get(runs).body.count(`"queued"`) >= 20
+    expect ann.get("{log}/runs").body.count(`"queued"`) >= 20
   })
 }

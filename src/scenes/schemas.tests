@@ -2,16 +2,14 @@
 import json
 import tasks
 import server/scenarios
-import /src/main { with_server }
-import ./steps { brake_with, publish, publish_ignoring, publish_json, sign_up, start_team }
+import ./steps { publish, sender, start_team, with_new_team }
 
 test "schemas that are published together each get a version of their own" with scenarios {
-  with_server(() => {
-    ann = sign_up("ann")
-    team = start_team(ann)
-    expect ann.post("{team}/schemas", `{"senders":[]}`).status() == 400
+  with_new_team((ann, team) => {
+    expect publish(ann, team, []).status() == 400
 
-    replies = simulate(only: [], () => tasks.map_index(3, i => publish(ann, team, length: 2 + i)))
+    brakes = List.filled_by(3, i => sender("brake", length: 2 + i))
+    replies = simulate(only: [], () => tasks.map(brakes, brake => publish(ann, team, [brake])))
     expect ann.get("{team}/schemas").json_at("versions") == "[1,2,3]"
     for i, reply in replies {
       expect ann.get("{team}/schemas/{reply.int_at("version")}").int_at("senders.0.length") == 2 + i
@@ -22,9 +20,7 @@ test "schemas that are published together each get a version of their own" with 
 }
 
 test "a sender may have a period, and with it a tolerance" with scenarios {
-  with_server(() => {
-    ann = sign_up("ann")
-    team = start_team(ann)
+  with_new_team((ann, team) => {
     refused: List<Text> = [
       `,"period_ms":0`,
       `,"period_ms":2.5`,
@@ -38,7 +34,7 @@ test "a sender may have a period, and with it a tolerance" with scenarios {
       `,"tolerance_percent":10`,
     ]
     for timing in refused {
-      expect publish_json(ann, team, [brake_with(timing)]).status() == 400
+      expect publish(ann, team, [sender("brake", timing: timing)]).status() == 400
     }
 
     expect ann.get("{team}/schemas").json_at("versions") == "[]"
@@ -50,16 +46,15 @@ test "a sender may have a period, and with it a tolerance" with scenarios {
       "",
     ]
     for timing in accepted {
-      version = publish_json(ann, team, [brake_with(timing)]).int_at("version")
-      expect ann.get("{team}/schemas/{version}").json_at("senders.0") == brake_with(timing)
+      brake = sender("brake", timing: timing)
+      version = publish(ann, team, [brake]).int_at("version")
+      expect ann.get("{team}/schemas/{version}").json_at("senders.0") == brake
     }
   })
 }
 
 test "a schema may list senders to ignore, and is fetched as it was published" with scenarios {
-  with_server(() => {
-    ann = sign_up("ann")
-    team = start_team(ann)
+  with_new_team((ann, team) => {
     refused: List<Text> = [
       `[""]`,
       `["a b"]`,
@@ -76,7 +71,7 @@ test "a schema may list senders to ignore, and is fetched as it was published" w
       `"tester"`,
       "null",
     ]
-    for list in refused { expect publish_ignoring(ann, team, list).status() == 400 }
+    for list in refused { expect publish(ann, team, ignore: list).status() == 400 }
     expect ann.get("{team}/schemas").json_at("versions") == "[]"
 
     accepted: List<Text> = [
@@ -87,21 +82,19 @@ test "a schema may list senders to ignore, and is fetched as it was published" w
       json.encode(List.filled_by(256, i => "ecu{i}")),
     ]
     for list in accepted {
-      published = publish_ignoring(ann, team, list)
+      published = publish(ann, team, ignore: list)
       expect published.json_at("ignore") == list
       expect ann.get("{team}/schemas/{published.int_at("version")}").json_at("ignore") == list
     }
 
     expect ann.get("{team}/schemas/{publish(ann, team).int_at("version")}").body
-      == `{"version":6,"senders":[` + brake_with("") + "]}"
+      == `{"version":6,"senders":[` + sender("brake") + "]}"
   })
 }
 
 test "a team has up to 1,000 schema versions, however many are published at once" with scenarios {
   set_time_limit(2m)
-  with_server(() => {
-    ann = sign_up("ann")
-    team = start_team(ann)
+  with_new_team((ann, team) => {
     for version in 1..1000 { expect publish(ann, team).int_at("version") == version }
 
     replies = tasks.map_index(3, _ => publish(ann, team))

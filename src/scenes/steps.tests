@@ -6,7 +6,23 @@ import system
 import server/scenarios {
   Reply, TestClient, anonymous, as_user, becomes_true, checkpoint, last_as_reply, main_host,
 }
-import /src/schema { Schema, Sender }
+import /src/main { with_server }
+
+// Plays a scene in which Ann has a team with no schema. The scene gets her, and the team's path.
+pub fn with_new_team(scene: fn(TestClient, Text)) {
+  with_server(() => {
+    ann = sign_up("ann")
+    scene(ann, start_team(ann))
+  })
+}
+
+// The same, but the team has version 1 of its schema.
+pub fn with_team(scene: fn(TestClient, Text)) {
+  with_server(() => {
+    ann = sign_up("ann")
+    scene(ann, team_with_schema(ann))
+  })
+}
 
 pub fn mailed_code(name: Str) -> Text {
   since = checkpoint()
@@ -44,31 +60,22 @@ pub fn add_engineer(by: TestClient, team: Str, name: Str) -> Text {
   "{team}/engineers/{invite(by, team, name).text_at("id")}"
 }
 
-// `timing` is the JSON of any more fields, each after a comma.
-pub fn brake_with(timing: Str) -> Text {
-  `{"name":"brake","length":3,"checksum_byte":2,"counter_byte":0,"counter_nibble":"low"`
-    + timing
-    + "}"
+// The JSON of a sender whose frames have the counter first and the checksum last. `timing` is the
+// JSON of any more fields, each after a comma.
+pub fn sender(name: Str, length: Int = 3, timing: Str = "") -> Text {
+  layout = "\"length\":{length},\"checksum_byte\":{length - 1},\"counter_byte\":0"
+  "\{\"name\":\"{name}\",{layout},\"counter_nibble\":\"low\"{timing}}"
 }
 
-// Its frames have the counter first and the checksum last.
-pub fn publish(by: TestClient, team: Str, sender: Str = "brake", length: Int = 3) -> Reply {
-  layout = Sender { name: sender, length, counter_byte: 0, checksum_byte: length - 1 }
-  by.post("{team}/schemas", json.encode(Schema { senders: [layout] }))
-}
-
-pub fn publish_json(by: TestClient, team: Str, senders: [Text]) -> Reply {
-  by.post("{team}/schemas", `{"senders":[` + senders.join(",") + "]}")
-}
-
-// `list` is the JSON of the schema's `ignore`.
-pub fn publish_ignoring(
+// The senders and the ignore list are JSON, so that a test can send what no Schema could hold.
+pub fn publish(
   by: TestClient,
   team: Str,
-  list: Str,
-  sender: Str = brake_with(""),
+  senders: List<Text> = [sender("brake")],
+  ignore: Str? = none,
 ) -> Reply {
-  by.post("{team}/schemas", `{"senders":[` + sender + `],"ignore":` + list + "}")
+  also = if ignore is some(list) { `,"ignore":` + list } else { "" }
+  by.post("{team}/schemas", `{"senders":[` + senders.join(",") + "]" + also + "}")
 }
 
 // Returns the path of a new team that has version 1 of its schema.
@@ -90,8 +97,15 @@ pub fn upload(by: TestClient, team: Str, log: Str = sample_log) -> Reply {
   by.post("{team}/logs?name={by.name}.log&schema=1", log, :text)
 }
 
+pub fn run_again(by: TestClient, log: Str, schema: Int = 1) -> Reply {
+  by.post("{log}/runs", json.object().put("schema", schema).finish())
+}
+
+// `started` is the reply to `upload` or `run_again`.
+pub fn log_path(team: Str, started: Reply) -> Text { "{team}/logs/{started.text_at("log")}" }
+
 pub fn run_path(team: Str, started: Reply) -> Text {
-  "{team}/logs/{started.text_at("log")}/runs/{started.text_at("run")}"
+  "{log_path(team, started)}/runs/{started.text_at("run")}"
 }
 
 pub fn finished(by: TestClient, run: Str) -> Reply {

@@ -2,7 +2,7 @@
 import tasks
 import server/scenarios
 import /src/main { with_server }
-import ./steps { add_engineer, invite, sign_up, start_team }
+import ./steps { add_engineer, invite, sign_up, start_team, with_new_team }
 
 test "an engineer starts up to 20 teams, each with a name of one line" with scenarios {
   with_server(() => {
@@ -17,9 +17,8 @@ test "an engineer starts up to 20 teams, each with a name of one line" with scen
 }
 
 test "a colleague is in the team from when they're added until they're removed" with scenarios {
-  with_server(() => {
-    (ann, bo) = (sign_up("ann"), sign_up("bo"))
-    team = start_team(ann)
+  with_new_team((ann, team) => {
+    bo = sign_up("bo")
     expect bo.post("{team}/engineers", `{"email":"bo@example.com"}`).status() == 404
     expect ann.post("{team}/engineers", `{"email":"nobody@example.com"}`).status() == 404
 
@@ -47,9 +46,7 @@ test "when a team's last two engineers leave at once, one has to stay" with scen
 
 test "a team has up to 200 engineers, however many are added at once" with scenarios {
   set_time_limit(2m)
-  with_server(() => {
-    ann = sign_up("ann")
-    team = start_team(ann)
+  with_new_team((ann, team) => {
     names = List.filled_by(202, i => sign_up("eng{i}").name)
     paths = names[..198].map(name => add_engineer(ann, team, name))
 
