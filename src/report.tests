@@ -502,3 +502,37 @@ test "two captures that are joined in one file only conform if both senders last
   expect result_of(senders, all_of_brake + capture("steer", 0, 999), none)
     == "conforms, with no faults in 2,000 frames"
 }
+
+test "a log with a gap, a late frame, a stranger, a tester and a silence has each in its place" {
+  steer = Sender {
+    ..brake,
+    name: "steer",
+    checksum_byte: 0,
+    counter_byte: 2,
+    counter_nibble: :high,
+  }
+
+  log = "0 tester 00\n0.02 steer 0f00f0\n0.03 steer ff0000\n0.054 steer df0020\n0.06 horn 00"
+  (text, summary) = written([steer, untimed_brake], log, ["tester"])
+  expect text == """
+    frame 4, line 4, time 0.054, steer: 1 frame dropped after counter 0
+    frame 4, line 4, time 0.054, steer: late by 0.004000 s
+    frame 5, line 5, time 0.06, horn: unknown sender
+    frame 2, line 2, time 0.02, steer: silent for the first 0.020000 s
+
+    Tally
+    sender   frames  ok  unreadable  unknown  length  checksum  replay  stuck  after-gap  dropped  early  late  silences  ignored
+    steer         3   2           0        0       0         0       0      0          1        1      0     0         1        0
+    brake         0   0           0        0       0         0       0      0          0        0      0     0         0        0
+    (other)       2   0           0        1       0         0       0      0          0        0      0     0         0        1
+    (total)       5   2           0        1       0         0       0      0          1        1      0     0         1        1
+
+    Result: faults in 2 of 5 frames, and 1 silence; 1 frame ignored
+
+    """
+  expect sender_lines(summary).lines() == [
+    "steer: 3 frames (2 ok, 1 after a gap), and 1 dropped, and 1 silence",
+    "brake: sent nothing",
+    "(other): 2 frames (1 from an unknown sender, 1 ignored)",
+  ]
+}

@@ -1,10 +1,37 @@
 // Uploading, listing and deleting logs.
 import tasks
 import server/scenarios {
-  becomes_true, count_files_containing, power_loss, start, stored_rows, wait,
+  Reply, becomes_true, count_files_containing, power_loss, start, stored_rows, wait,
 }
 import ./steps {
   add_engineer, log_path, run_again, sample_log, set_free_bytes, sign_up, upload, with_team,
+}
+
+fn names_in(page: Reply) -> List<Text> {
+  List.filled_by(page.int_at("items.size"), i => page.text_at("items.{i}.name"))
+}
+
+test "a log is listed with its size and its SHA-256" with scenarios {
+  with_team((ann, team) => {
+    expect upload(ann, team, "abc").status() == 202
+    listed = ann.get("{team}/logs")
+    expect listed.int_at("items.0.bytes") == 3
+    expect listed.text_at("items.0.sha256")
+      == "ba7816bf8f01cfea414140de5dae2223b00361a396177a9cb410ff61f20015ad"
+  })
+}
+
+test "logs are listed in pages of 1 to 200, with the newest first" with scenarios {
+  with_team((ann, team) => {
+    for name in ["a", "b", "c"] { expect upload(ann, team, name: "{name}.log").status() == 202 }
+
+    first = ann.get("{team}/logs?limit=2")
+    expect names_in(first) == ["c.log", "b.log"]
+    second = ann.get("{team}/logs?limit=2&from={first.text_at("next")}")
+    expect names_in(second) == ["a.log"] and second.json_at("next") == "null"
+    expect [0, 1, 200, 201].map(limit => ann.get("{team}/logs?limit={limit}").status())
+      == [400, 200, 200, 400]
+  })
 }
 
 test "a log is kept through a power failure, until it's deleted" with scenarios {

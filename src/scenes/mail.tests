@@ -38,6 +38,18 @@ test "the summary and the report are mailed once, to the engineer who asked" wit
   })
 }
 
+test "a report of exactly 1 MiB is attached as text, and a longer one is compressed"
+    with scenarios {
+  (letters, bytes, file) = each((23, 1_048_576, "report.txt"), (24, 1_048_577, "report.txt.gz"))
+  with_team((ann, team) => {
+    since = checkpoint()
+    run = run_path(team, upload(ann, team, "?\n".repeat(29_730), name: "x".repeat(letters)))
+    expect delivery_of(ann, run) == "sent"
+    expect unzip(ann.get("{run}/report").bytes()).size == bytes
+    expect last_as_reply(since.outgoing_calls("MAIL")).contains("filename=\"{file}\"")
+  })
+}
+
 test "a report that's too large to mail is replaced by where to download it" with scenarios {
   with_team((ann, team) => {
     kill()

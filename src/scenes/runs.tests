@@ -1,6 +1,6 @@
 // Checking a log, and running it again.
 import tasks
-import server/scenarios { checkpoint, kill, last_as_reply, set_disk_fault, start }
+import server/scenarios { checkpoint, consistently, kill, last_as_reply, set_disk_fault, start }
 import /src/main { with_server }
 import ./steps {
   delivery_of, finished, log_path, publish, run_again, run_path, sender, sign_up, start_team,
@@ -50,6 +50,31 @@ test "a kept log is run again against a newer schema, and both reports stay" wit
     expect finished(ann, run_path(team, uploaded)).int_at("tally.total.wrong_length") == 1
     expect ann.get("{log}/runs").int_at("items.0.schema") == 2
       and ann.get("{log}/runs").int_at("items.1.schema") == 1
+  })
+}
+
+test "a rerun that's sent twice with one key is done once, and listed without its tally"
+    with scenarios {
+  with_team((ann, team) => {
+    uploaded = upload(ann, team, "abc")
+    log = log_path(team, uploaded)
+    expect delivery_of(ann, run_path(team, uploaded)) == "sent"
+
+    since = checkpoint()
+    repeater = ann.with_header("idempotency-key", "second run")
+    (first, second) = (run_again(repeater, log), run_again(repeater, log))
+    run = run_path(team, first)
+    expect first.status() == 202 and second.status() == 202 and run_path(team, second) == run
+    expect delivery_of(ann, run) == "sent"
+    expect consistently(1m, () => since.outgoing_calls("MAIL").size == 1)
+
+    listed = ann.get("{log}/runs")
+    expect listed.int_at("items.size") == 2 and not listed.contains("tally")
+    for i in 0..2 {
+      expect listed.text_at("items.{i}.result") == "faults in 1 of 1 frame"
+    }
+
+    expect ann.get(run).int_at("tally.total.unreadable") == 1
   })
 }
 

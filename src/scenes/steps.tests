@@ -93,8 +93,9 @@ pub const sample_log = """
   0.03 brake 0211ec
   """
 
-pub fn upload(by: TestClient, team: Str, log: Str = sample_log) -> Reply {
-  by.post("{team}/logs?name={by.name}.log&schema=1", log, :text)
+pub fn upload(by: TestClient, team: Str, log: Str = sample_log, name: Text? = none) -> Reply {
+  log_name = name else "{by.name}.log"
+  by.post("{team}/logs?name={log_name}&schema=1", log, :text)
 }
 
 pub fn run_again(by: TestClient, log: Str, schema: Int = 1) -> Reply {
