@@ -1,8 +1,8 @@
 // The words of the three mails that a finished run can lead to.
 import ./access { Work }
-import ./report
 import ./state { Failure, RunId }
 import ./tally { Summary }
+import ./wording
 
 pub data Letter { subject: Text, text: Text }
 
@@ -17,9 +17,9 @@ pub fn about_failure(work: Work, failure: Failure) -> Letter {
 pub data ResultLetters { cover: Letter, summary: Letter }
 
 pub fn about_result(work: Work, id: RunId, found: Summary) -> ResultLetters {
-  verdict = report.verdict(found)
+  verdict = wording.verdict(found)
   subject = subject_for(work, verdict)
-  opening = "Result: {verdict}\n\n{report.sender_lines(found)}\n"
+  opening = "Result: {verdict}\n\n{wording.sender_lines(found)}\n"
   path = "/teams/{id.team}/logs/{id.log}/runs/{id.run}/report"
   note = "The full report is too large or couldn't be mailed. Download it from the service:"
   ResultLetters {

@@ -1,5 +1,4 @@
 // Turns a log into its report, a chunk at a time, since neither may fit in memory.
-import unicode
 import ./conformance { Checker }
 import ./counters { CounterFault }
 import ./fault_list
@@ -7,15 +6,17 @@ import ./frame_rules
 import ./log_lines { Frame, Line }
 import ./schema { Schema }
 import ./silences { Edge, Silence }
-import ./tally { FormatFault, Summary, Tally }
+import ./tally { FormatFault, Summary }
+import ./tally_table { Columns }
 import ./timing { TimingFault }
+import ./wording
 
 pub unique type Writer {
   pub readonly log: ProofOnly<List<u8>> = proof_only([]),
   pub readonly ended_lines: ProofOnly<List<List<u8>>> = proof_only([]),
   pub readonly checker: Checker,
   pub readonly is_timed: Bool,
-  shows_ignored: Bool,
+  columns: Columns,
   line_number: Int = 1,
   line: Line,
 }
@@ -47,7 +48,7 @@ pub fn Writer.new(schema: Schema) -> Writer {
   Writer {
     checker: Checker(schema),
     is_timed: schema.has_periods(),
-    shows_ignored: schema.has_ignore_entries(),
+    columns: Columns(schema),
     line: Line(),
   }
 }
@@ -86,8 +87,8 @@ pub fn Writer.finish(edit self) -> Text {
   last_faults.add(list_silences(@checker, summary))
   is_faultless = summary.total.faulty_frames() == 0 and last_faults.is_empty()
   none_found = if is_faultless { "none\n" } else { "" }
-  counts = tally_table(summary, @is_timed, @shows_ignored)
-  "{last_faults}{none_found}\nTally\n{counts}\nResult: {verdict(summary)}\n"
+  counts = tally_table.lay_out(summary, @columns)
+  "{last_faults}{none_found}\nTally\n{counts}\nResult: {wording.verdict(summary)}\n"
 }
 
 spec fn or_none(list: [u8]) -> [u8] {
@@ -226,137 +227,4 @@ fn in_seconds(micros: Int) -> Text {
   claim result == fault_list.seconds(micros)
 
   "{micros / 1_000_000}.{(micros % 1_000_000).zero_pad(6)} s"
-}
-
-// The outcome in a few words. A log only conforms if every sender was heard from.
-pub fn verdict(summary: Summary) -> Text {
-  spec has_faults = summary.total.ok + summary.total.ignored < summary.total.counted()
-  spec all_were_heard = summary.total.counted() != 0
-    and every sender in summary.senders { sender.tally.counted() != 0 }
-  claim result.starts_with("conforms")
-    == (all_were_heard and not has_faults and summary.total.silences <= 0)
-
-  ignored = summary.total.ignored
-  also = if ignored > 0 { "; {ignored.with_noun("frame", "frames")} ignored" } else { "" }
-  outcome_of_checks(summary) + also
-}
-
-fn outcome_of_checks(summary: Summary) -> Text {
-  (frames, faulty) = (summary.total.frames(), summary.total.faulty_frames())
-  (counted, also) = (frames.with_noun("frame", "frames"), and_silences(summary.total))
-  silent = summary.senders.count(sender => sender.tally.frames() == 0)
-  if frames == 0 { return "the log has no frames" }
-  if faulty > 0 { return "faults in {faulty.with_commas()} of {counted}{also}" }
-  if silent > 0 {
-    return "no faults in {counted}, but {silent.with_noun("sender", "senders")} sent nothing{also}"
-  }
-
-  if summary.total.silences > 0 {
-    return "no faults in {counted}, but {summary.total.silences.with_noun("silence", "silences")}"
-  }
-
-  "conforms, with no faults in {counted}"
-}
-
-// The tally as a line for each sender, for a mail's text, where a table's columns wouldn't line up.
-pub fn sender_lines(summary: Summary) -> Text {
-  var lines = summary.senders.map(sender => "{sender.name}: {in_words(sender.tally)}\n")
-  others = from_no_sender(summary.total)
-  if others.frames() > 0 { lines.push("(other): {in_words(others)}\n") }
-  lines.join("")
-}
-
-fn in_words(tally: Tally) -> Text {
-  if tally.frames() == 0 { return "sent nothing" }
-  counts = [
-    (tally.ok, "ok"),
-    (tally.unreadable, "unreadable"),
-    (tally.unknown_sender, "from an unknown sender"),
-    (tally.wrong_length, "of the wrong length"),
-    (tally.bad_checksum, "with a bad checksum"),
-    (tally.replay, "replayed"),
-    (tally.stuck_counter, "with a stuck counter"),
-    (tally.after_gap, "after a gap"),
-    (tally.early, "early"),
-    (tally.late, "late"),
-    (tally.ignored, "ignored"),
-  ]
-
-  listed = counts
-    .filter(((count, _)) => count > 0)
-    .map(((count, words)) => "{count.with_commas()} {words}")
-  dropped = if tally.dropped > 0 { ", and {tally.dropped.with_commas()} dropped" } else { "" }
-  "{tally.frames().with_noun("frame", "frames")} ({listed.join(", ")}){dropped}{and_silences(tally)}"
-}
-
-fn and_silences(tally: Tally) -> Text {
-  if tally.silences > 0 { ", and {tally.silences.with_noun("silence", "silences")}" } else { "" }
-}
-
-fn from_no_sender(total: Tally) -> Tally {
-  Tally {
-    unreadable: total.unreadable,
-    unknown_sender: total.unknown_sender,
-    ignored: total.ignored,
-  }
-}
-
-fn tally_table(summary: Summary, is_timed: Bool, shows_ignored: Bool) -> Text {
-  Summary { total, senders } = summary
-  var rows = [column_titles] + senders.map(sender => tally_row(sender.name, sender.tally))
-  rows.append([tally_row("(other)", from_no_sender(total)), tally_row("(total)", total)])
-  for edit row in rows {
-    if not shows_ignored { row.truncate(ignored_column) }
-    if not is_timed { row.remove_range(first_timing_column, ignored_column) }
-  }
-
-  unicode.format_table(rows, List.filled_by(column_titles.size, i => if i == 0 {
-    :left
-  } else {
-    :right
-  }))
-}
-
-const column_titles: List<Text> = [
-  "sender", "frames", "ok", "unreadable", "unknown", "length", "checksum", "replay", "stuck",
-  "after-gap", "dropped", "early", "late", "silences", "ignored",
-]
-
-const first_timing_column = 11
-const ignored_column = 14
-
-fn tally_row(name: Str, tally: Tally) -> List<Text> {
-  Tally {
-    ok,
-    unreadable,
-    unknown_sender,
-    wrong_length,
-    bad_checksum,
-    replay,
-    stuck_counter,
-    after_gap,
-    early,
-    late,
-    ignored,
-    dropped,
-    silences,
-  } = tally
-
-  counts = [
-    tally.frames(),
-    ok,
-    unreadable,
-    unknown_sender,
-    wrong_length,
-    bad_checksum,
-    replay,
-    stuck_counter,
-    after_gap,
-    dropped,
-    early,
-    late,
-    silences,
-    ignored,
-  ]
-  ["{name}"] + counts.map(count => "{count}")
 }

@@ -1,5 +1,6 @@
 import ./schema { IgnoreList, Sender }
-import ./tally { SenderTally }
+import ./tally { SenderTally, Tally }
+import ./wording { sender_lines, verdict }
 
 const chassis = Schema {
   senders: [
@@ -82,7 +83,7 @@ test "each count is shown under its own name" {
     senders: [SenderTally { name: "brake", tally }],
   }
 
-  expect tally_table(summary, is_timed: false, shows_ignored: false).lines() == [
+  expect tally_table.lay_out(summary, Columns(chassis)).lines() == [
     "sender   frames  ok  unreadable  unknown  length  checksum  replay  stuck  after-gap  dropped",
     "brake        31   1           0        0       4         5       6      7          8        9",
     "(other)       5   0           2        3       0         0       0      0          0        0",
@@ -266,7 +267,7 @@ test "the clock may jump from one end of its range to the other, and back" {
 test "under a schema with a period, the tally has the counts of timing too" {
   tally = Tally { ok: 1, dropped: 2, early: 3, late: 4, silences: 5 }
   summary = Summary { total: tally, senders: [SenderTally { name: "brake", tally }] }
-  expect tally_table(summary, is_timed: true, shows_ignored: false)
+  expect tally_table.lay_out(summary, Columns(Schema { senders: [brake] }))
       .lines()
       .map(line => line.words().list().join(" "))
     == [

@@ -7,9 +7,9 @@ import server/verbs { Verbs }
 import ./access
 import ./checking
 import ./paging { Page }
-import ./report
 import ./state { database, Delivery, Run, State }
 import ./tally { Summary }
+import ./wording
 
 pub fn add_routes(edit router: http.Router<Text>) {
   router.write("POST /teams/:team/logs/:log/runs", run_again)
@@ -61,7 +61,7 @@ fn view(id: Str, run: Run) -> RunView {
     :done(_, found) => RunView {
       ..queued,
       status: :done,
-      result: report.verdict(found.summary),
+      result: wording.verdict(found.summary),
       tally: found.summary,
     }
     :failed(failure) => RunView { ..queued, status: :failed, result: failure.explanation }

@@ -158,6 +158,15 @@ pub data SenderTally { name: Text, tally: Tally = Tally {} }
 pub data Summary { total: Tally, senders: List<SenderTally> }
 pub Summary is Json
 
+// The frames that are from none of the schema's senders.
+pub fn Summary.others(self) -> Tally {
+  Tally {
+    unreadable: @total.unreadable,
+    unknown_sender: @total.unknown_sender,
+    ignored: @total.ignored,
+  }
+}
+
 // A frame that's unreadable, from an unknown sender or ignored is in no sender's tally. In each
 // other column, the total is the sum of the senders'.
 pub spec fn Summary.adds_up(self) -> Bool {

@@ -2,10 +2,10 @@
 // without the rules for timing and silence, so that a mistake there can't hide. None of this runs.
 import ./frame_rules
 import ./log_lines { Frame }
-import ./report
 import ./schema { Schema, Sender }
 import ./silences { Edge }
 import ./tally { Column, Summary }
+import ./wording
 
 // The time of each of a sender's frames, in order.
 spec fn times_of(sender: Str, frames: [Frame?]) -> [Int] {
@@ -37,11 +37,11 @@ pub proof fn conforming_log_has_no_long_wait(
 
   spec layout = schema.senders[at]
   spec times = times_of(layout.name, frames)
-  claim if report.verdict(summary).starts_with("conforms") {
+  claim if wording.verdict(summary).starts_with("conforms") {
     times.size > 0 and every i in 1..times.size { may_wait(layout, times[i] - times[i - 1]) }
   }
 
-  if report.verdict(summary).starts_with("conforms") {
+  if wording.verdict(summary).starts_with("conforms") {
     waits_between_faultless_frames(schema, frames, at)
     if times.size == 0 { unheard_has_no_tally(schema, frames, layout.name) }
   }
@@ -70,9 +70,9 @@ pub proof fn conforming_log_has_no_long_silence(
     not (frame is some(own) and own.sender == layout.name and from < own.micros < to)
   }
 
-  claim if report.verdict(summary).starts_with("conforms") { may_wait(layout, to - from) }
+  claim if wording.verdict(summary).starts_with("conforms") { may_wait(layout, to - from) }
 
-  if report.verdict(summary).starts_with("conforms") and not may_wait(layout, to - from) {
+  if wording.verdict(summary).starts_with("conforms") and not may_wait(layout, to - from) {
     conforming_log_has_no_long_wait(schema, frames, summary, at)
     ends_enclose_all(frames)
     ends_are_own_times(frames, layout.name)
