@@ -9,7 +9,7 @@ import sys
 import time
 
 sys.path.insert(0, str(pathlib.Path(__file__).resolve().parent.parent / "test"))
-from harness import Service, layout, line
+from harness import Service, layout, line, log_of
 
 LARGEST = 4 << 30
 names = [f"ecu{i}" for i in range(20)]
@@ -27,8 +27,8 @@ with Service() as service:
     assert service.mailed(run, 1800)["result"] == f"conforms, with no faults in {frames:,} frames"
     print(f"{frames:,} frames were uploaded and checked in {time.monotonic() - began:.0f} s")
 
-    began, runs = time.monotonic(), run.rsplit("/", 1)[0]
-    shown = service.mailed(runs + "/" + service.call("POST", runs, {"schema": 2})["run"], 1800)
+    began, log = time.monotonic(), log_of(run)
+    shown = service.mailed(service.rerun(log, 2), 1800)
     assert shown["tally"]["total"]["wrong_length"] == frames and shown["mail"] == "sent_without_report"
     print(f"They were all reported as faults in {time.monotonic() - began:.0f} s")
 
@@ -37,7 +37,7 @@ with Service() as service:
         senders = [layout(name, 8) | {"period_ms": period_ms} for name in names]
         version = service.call("POST", service.team + "/schemas", {"senders": senders})["version"]
         began = time.monotonic()
-        shown = service.mailed(runs + "/" + service.call("POST", runs, {"schema": version})["run"], 1800)
+        shown = service.mailed(service.rerun(log, version), 1800)
         counts = {name: count for name, count in shown["tally"]["total"].items() if count}
         assert counts == {"ok": frames - early, "early": early}, counts
         print(f"With periods, {early:,} were reported as early in {time.monotonic() - began:.0f} s")
@@ -47,6 +47,6 @@ with Service() as service:
         schema = {"senders": [layout(names[0], 8)], "ignore": ignore}
         version = service.call("POST", service.team + "/schemas", schema)["version"]
         began, ignored = time.monotonic(), frames - frames // len(names)
-        shown = service.mailed(runs + "/" + service.call("POST", runs, {"schema": version})["run"], 1800)
+        shown = service.mailed(service.rerun(log, version), 1800)
         assert shown["result"] == f"conforms, with no faults in {frames:,} frames; {ignored:,} frames ignored"
         print(f"With a list of {len(ignore)}, {ignored:,} were ignored in {time.monotonic() - began:.0f} s")

@@ -1,4 +1,5 @@
 """Runs the built server beside a mail relay, for the scripts here and in slow/."""
+import collections
 import email
 import email.policy
 import http.client
@@ -9,6 +10,9 @@ import socketserver
 import subprocess
 import threading
 import time
+
+# The reply to an upload or a rerun. It has the run's path if one was started, and otherwise an error.
+Answer = collections.namedtuple("Answer", "status error run")
 
 
 class Relay(socketserver.ThreadingTCPServer):
@@ -62,7 +66,7 @@ class Service:
         self.start()
         try:
             self.headers = self.sign_up("ann@example.com")
-            self.team = "/teams/" + self.call("POST", "/teams", {"name": "Chassis"})["id"]
+            self.team = self.start_team("Chassis")
         except BaseException:
             self.kill()
             raise
@@ -107,11 +111,28 @@ class Service:
         body = None if value is None else json.dumps(value, indent=4)
         return json.loads(self.request(method, path, body, {"Content-Type": "application/json"}) or "{}")
 
+    def start_team(self, name):
+        """Returns the team's path."""
+        return "/teams/" + self.call("POST", "/teams", {"name": name})["id"]
+
+    def try_upload(self, chunks, schema=1, headers={}, team=None):
+        return self._try_run(f"{team or self.team}/logs?name=rig.log&schema={schema}", chunks, headers)
+
+    def try_rerun(self, log, schema=1):
+        return self._try_run(log + "/runs", json.dumps({"schema": schema}), {"Content-Type": "application/json"})
+
+    def _try_run(self, path, body, headers):
+        status, reply = self.send("POST", path, body, headers)
+        fields, team = json.loads(reply), path.split("/logs")[0]
+        if status != 202:
+            return Answer(status, fields["error"], None)
+        return Answer(status, None, f"{team}/logs/{fields['log']}/runs/{fields['run']}")
+
     def upload(self, chunks, schema=1, headers={}):
-        """Returns the run's path."""
-        path = f"{self.team}/logs?name=rig.log&schema={schema}"
-        started = json.loads(self.request("POST", path, chunks, headers))
-        return f"{self.team}/logs/{started['log']}/runs/{started['run']}"
+        return started(self.try_upload(chunks, schema, headers))
+
+    def rerun(self, log, schema):
+        return started(self.try_rerun(log, schema))
 
     def mailed(self, run, seconds=120):
         """Returns the run, once its mail has been dealt with."""
@@ -120,6 +141,16 @@ class Service:
             assert time.monotonic() < deadline, shown
             time.sleep(0.1)
         return shown
+
+
+def started(answer):
+    """Returns the run's path."""
+    assert answer.run, answer
+    return answer.run
+
+
+def log_of(run):
+    return run.split("/runs/")[0]
 
 
 def layout(name, length):

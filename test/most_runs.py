@@ -2,43 +2,41 @@
 """Fills a team's 10,000 runs on the built server, from several clients at once."""
 import collections
 import concurrent.futures
-import json
 
-from harness import Service, layout, line
+from harness import Service, layout, line, log_of
 
 LOG = line(0, "brake", 0, b"\0")
 SCHEMA = {"senders": [layout("brake", 3)]}
 
 
-def outcome(path, body):
-    status, reply = service.send("POST", path, body, {"Content-Type": "application/json"})
-    return status, json.loads(reply).get("error")
+def outcome(answer):
+    return answer.status, answer.error
 
 
 def run_at_once(logs):
     with concurrent.futures.ThreadPoolExecutor(16) as clients:
-        return collections.Counter(clients.map(lambda log: outcome(log + "/runs", '{"schema": 1}'), logs))
+        return collections.Counter(map(outcome, clients.map(service.try_rerun, logs)))
 
 
 with Service() as service:
     service.call("POST", service.team + "/schemas", SCHEMA)
-    log = service.upload(LOG).split("/runs/")[0]
-    other_log = service.upload(LOG).split("/runs/")[0]
+    log = log_of(service.upload(LOG))
+    other_log = log_of(service.upload(LOG))
 
     # One limit is on each log's runs, and the other is on those of all the team's logs together.
     counts = run_at_once([log] * 150)
     assert counts == {(202, None): 99, (409, "too_many_runs"): 51}, counts
-    more_logs = [service.upload(LOG).split("/runs/")[0] for _ in range(100)]
+    more_logs = [log_of(service.upload(LOG)) for _ in range(100)]
     counts = run_at_once(more_logs * 99)
     assert counts == {(202, None): 9_799, (409, "too_many_runs"): 101}, counts
-    assert outcome(other_log + "/runs", '{"schema": 1}') == (409, "too_many_runs")
-    assert outcome(service.team + "/logs?name=more.log&schema=1", LOG) == (409, "too_many_runs")
+    assert outcome(service.try_rerun(other_log)) == (409, "too_many_runs")
+    assert outcome(service.try_upload(LOG)) == (409, "too_many_runs")
     assert len(service.call("GET", service.team + "/logs?limit=200")["items"]) == 102
 
     # Another team isn't held to it.
-    other_team = "/teams/" + service.call("POST", "/teams", {"name": "Body"})["id"]
+    other_team = service.start_team("Body")
     service.call("POST", other_team + "/schemas", SCHEMA)
-    assert outcome(other_team + "/logs?name=rig.log&schema=1", LOG) == (202, None)
+    assert outcome(service.try_upload(LOG, team=other_team)) == (202, None)
 
     # Deleting a log makes room, even one that has all the runs that it can.
     service.call("DELETE", log)

@@ -4,7 +4,7 @@ import itertools
 import os
 import threading
 
-from harness import Service, layout
+from harness import Service, layout, log_of
 
 os.environ |= {"MAX_ATTACHMENT_BYTES": "50000", "TEAM_QUOTA_BYTES": "500000"}
 
@@ -23,7 +23,7 @@ def remove_bo(run):
 
 
 def delete_log(run):
-    service.call("DELETE", run.split("/runs/")[0])
+    service.call("DELETE", log_of(run))
 
 
 def upload_until_reply(log, number):
