@@ -17,15 +17,14 @@ import server/work_queue
 import ./access { Viewer, Work }
 import ./mailing
 import ./report
-import ./state { database, Findings, max_runs_per_log, Run, RunId, State }
+import ./state { database, Findings, max_runs_per_log, max_runs_per_team, Run, RunId, State }
 import ./stored_files
 
 const worker_count = 4
 const workers_per_team = 2  // So one team's backlog leaves workers free for the others.
 const max_tries_at_once = 256
-const max_runs_per_team = 10_000
 
-type Outcome = found(Findings) | no_room | server_error | not_wanted
+type Outcome = found(Findings) | over_quota | server_error | not_wanted
 
 pub locked port Workers = work_queue.Queue<RunId, Outcome>
 
@@ -52,14 +51,19 @@ pub fn add_background_work(edit router: http.Router<Text>) {
   )
 }
 
-// Fails unless the viewer's team has this version of its schema, and room for another run.
-pub fn require_can_start(state: State, viewer: Viewer, schema_version: Int) {
+// Fails unless the viewer's team has this version of its schema, and both the team and the log are
+// under their limits on runs. `log` is none if it has yet to be uploaded.
+pub fn require_can_start(state: State, viewer: Viewer, log: Str?, schema_version: Int) {
   if not state.schemas.has((viewer.team(), schema_version)) {
     fail error.not_found("the team has no such schema version")
   }
 
   if state.runs.count_under(viewer.team()) >= max_runs_per_team {
     fail error.conflict("the team has too many reports, so delete some logs", code: "too_many_runs")
+  }
+
+  if log is some(id) and state.runs.count_under((viewer.team(), id)) >= max_runs_per_log {
+    fail error.conflict("the log has too many reports, so upload it again", code: "too_many_runs")
   }
 }
 
@@ -71,11 +75,7 @@ pub fn start_run(
   log: Str,
   schema_version: Int,
 ) -> Text {
-  require_can_start(state, viewer, schema_version)
-  if state.runs.count_under((viewer.team(), log)) >= max_runs_per_log {
-    fail error.conflict("the log has too many reports, so upload it again", code: "too_many_runs")
-  }
-
+  require_can_start(state, viewer, log, schema_version)
   id = RunId { team: viewer.team(), log, run: tx.new_id() }
   run = Run { schema_version, engineer: tx.user_id, requested_at: tx.now }
   state.runs.insert(id.key(), Private(id.team, run))
@@ -88,10 +88,12 @@ fn try_run(job: jobs.Job<RunId>) -> Outcome {
   number = job.value.team.last_bytes(8).parse_digits(16) else panic("a team's id is in hex")
   runtime.set_tenant(Int(number) + 1)
   work_queue.call(Workers, job.value) catch e {
-    if e.server_kind() is :over_quota { return :no_room }
+    // Only the team can free its quota, so the run fails at once and its engineer is told.
+    if e.server_kind() is :over_quota { return :over_quota }
+
+    // Waiting for room on the disk or in memory doesn't count toward giving up. Each wait is as
+    // long as the job is old, up to the queue's longest.
     if e.cause is :full | :no_memory {
-      // Waiting for room isn't a failure, so it doesn't count toward giving up. Each wait is as
-      // long as the job is old, up to the queue's longest.
       Log.line("a run is waiting for room: {e}")
       fail jobs.again_in(max(Clock.now() - job.added_at, 1s))
     }
@@ -126,7 +128,7 @@ fn save_outcome(edit state: State, edit tx: Tx, id: RunId, outcome: Outcome) {
     if run.is_finished() { panic("a run's job ends in the change that finishes it") }
     run.stage = match (outcome, run.stage) {
       (:found(findings), :written(file)) => :done(file, findings)
-      (:no_room, _) => :failed(:no_room)
+      (:over_quota, _) => :failed(:no_room)
       (:server_error, _) => :failed(:server_error)
       (:found(_) | :not_wanted, _) => panic("a run that's still there has had its report written")
     }

@@ -14,6 +14,9 @@ import ./state { BusLog, database, max_runs_per_log, Name, State }
 // That's about eight hours of a CAN bus at full load.
 const max_log_bytes = 4 << 30
 
+// How many runs one change can remove, even when memory is full.
+const removal_batch_size = 100
+
 pub fn add_routes(edit router: http.Router<Text>) {
   uploading = http.Options { max_body: max_log_bytes, stream_body: true, time_limit: 8h }
   router.with(uploading, group => group.write_stream("POST /teams/:team/logs", upload))
@@ -50,7 +53,7 @@ fn upload(
     // This runs before the body is read, and again in the change that saves it.
     (state, tx) => {
       viewer = access.writer_for(state, tx, caller, team)
-      checking.require_can_start(state, viewer, given.schema)
+      checking.require_can_start(state, viewer, log: none, schema_version: given.schema)
       viewer.team()
     },
     (state, tx, file) => {
@@ -109,10 +112,10 @@ fn delete(caller: SignedIn<Text>, request: Request, team: Str, log: Str) -> Resp
   })
 }
 
-// Removes the oldest of a log's runs that are over the limit, as many as fit in a change.
+// Removes one batch of the runs that a log has over its limit, oldest first.
 fn remove_extra_runs(edit state: State, team: Str, log: Str) {
   extra = state.runs.count_under((team, log)) - max_runs_per_log
   if extra > 0 {
-    _ = state.runs.remove_range(:under((team, log)), limit: min(extra, max_runs_per_log))
+    _ = state.runs.remove_range(:under((team, log)), limit: min(extra, removal_batch_size))
   }
 }

@@ -11,6 +11,8 @@ import ./tally { Summary }
 // has to fit in the little that's spare when memory is full.
 pub const max_runs_per_log = 100
 
+pub const max_runs_per_team = 10_000
+
 pub type Name = Text
   where 1 <= it.size <= 200 and not it.chars.any(c => c.is_unsafe_to_print()),
     "must be one line of 1 to 200 bytes"
@@ -33,6 +35,7 @@ pub data BusLog { name: Name, file: attachments.File, uploaded_at: Moment }
 // `text_bytes` is the size of the report before it was compressed.
 pub data Findings { summary: Summary, text_bytes: Int }
 
+// `no_room` is a team's quota, and never the disk or memory. It has that name in saved runs.
 pub table Failure | explanation: Str {
   no_room         | "not checked, because the team's reports fill their quota"
   server_error    | "not checked, because of an error on the server"

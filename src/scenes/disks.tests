@@ -30,7 +30,7 @@ fn damage_stored(contents: [u8], damage: Damage, part: [u8], changed_to: [u8]) {
   }
 }
 
-test "an engineer is told if there's no room for a log or for its report" with scenarios {
+test "an engineer is told if a log or its report is over the team's quota" with scenarios {
   with_team((ann, team) => {
     kill()
     start(["TEAM_QUOTA_BYTES=100"])
