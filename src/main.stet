@@ -14,16 +14,19 @@ import server/saved_state
 import ./access
 import ./accounts
 import ./checking
-import ./ignoring
 import ./logs
 import ./mailing
 import ./outbox { Outbox }
-import ./privacy
 import ./runs
 import ./state { database }
 import ./teams
-import ./unheard
 import ./versions
+
+// These hold only proofs, which nothing calls. Importing them makes their claims part of this
+// program, so that it can't be released unless they're proved.
+import ./ignoring
+import ./privacy
+import ./unheard
 
 // A team's rows can only be read for one of its engineers, or for a job that one of them started.
 // The rules look inside a run too, but only to refuse a change.

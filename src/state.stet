@@ -95,89 +95,123 @@ pub State is saved_state.Stored {
   // saved. Each `proved require` shows that no route or job breaks its rule.
   fn rules(before: State, after: State, edit tx: Tx) {
     // A new table won't compile until it's listed here.
-    State { teams, schemas, logs, runs } = after
+    State { teams: _, schemas: _, logs: _, runs: _ } = after
 
-    by_own_engineer = teams.all_old_rows(before.teams, team => team.engineers.has(tx.user_id))
-    kept_by_own_engineer = tx.keeps_rule("only a team's engineers change it", by_own_engineer)
+    kept_by_own_engineer = tx.keeps_rule(
+      "only a team's engineers change it",
+      teams_are_changed_by_engineers(before, after, tx.user_id),
+    )
     proved require kept_by_own_engineer
 
-    only_published = schemas.all_changes(before.schemas, ((team, _), old_row, new_row) => {
-      old_row is none and new_row?.owner == team and before.is_in_team(tx.user_id, team)
-    })
-
-    kept_only_published =
-      tx.keeps_rule("a team's engineers add its schemas, which never change", only_published)
+    kept_only_published = tx.keeps_rule(
+      "a team's engineers add its schemas, which never change",
+      schemas_are_only_published(before, after, tx.user_id),
+    )
     proved require kept_only_published
 
-    logs_fixed = logs.all_changes(before.logs, ((team, _), old_row, new_row) => {
-      before.is_in_team(tx.user_id, team)
-        and (new_row is none or old_row is none and new_row?.owner == team)
-    })
-
-    kept_logs_fixed =
-      tx.keeps_rule("a team's engineers add and delete its logs, which never change", logs_fixed)
+    kept_logs_fixed = tx.keeps_rule(
+      "a team's engineers add and delete its logs, which never change",
+      logs_are_only_added_or_deleted(before, after, tx.user_id),
+    )
     proved require kept_logs_fixed
 
-    runs_owned = runs.all_changes(before.runs, ((team, _, _), old_row, new_row) => {
-      is_job = tx.user_id == "" and old_row is not none and new_row is not none
-      (is_job or before.is_in_team(tx.user_id, team))
-        and (new_row is none or new_row?.owner == team)
-    })
-
-    kept_runs_owned =
-      tx.keeps_rule("a team's engineers start its runs, and jobs carry them out", runs_owned)
+    kept_runs_owned = tx.keeps_rule(
+      "a team's engineers start its runs, and jobs carry them out",
+      runs_are_changed_by_team_or_job(before, after, tx.user_id),
+    )
     proved require kept_runs_owned
 
-    // A log from before there was a limit has to lose its extra runs before it can be deleted.
-    has_log = runs.all_changes(before.runs, ((team, log, _), _, new_row) => {
-      logs.has((team, log)) == (new_row is not none)
-        or new_row is none and before.runs.count_under((team, log)) > max_runs_per_log
-    })
-
-    none_left =
-      logs.all_changes(before.logs, (key, _, _) => logs.has(key) or runs.count_under(key) == 0)
-    kept_with_log =
-      tx.keeps_rule("a run is kept for just as long as its log", has_log and none_left)
+    kept_with_log = tx.keeps_rule(
+      "a run is deleted with its log, and no sooner unless the log has too many",
+      runs_go_with_their_logs(before, after),
+    )
     proved require kept_with_log
 
-    few_enough = runs.all_changes(before.runs, ((team, log, _), old_row, _) => {
-      old_row is not none or runs.count_under((team, log)) <= max_runs_per_log
-    })
-
-    kept_few_enough = tx.keeps_rule("a log gets no more runs than can be deleted", few_enough)
+    kept_few_enough = tx.keeps_rule(
+      "a log gets no more runs than can be deleted",
+      new_runs_are_within_limit(before, after),
+    )
     proved require kept_few_enough
-
-    starts_queued = runs.all_changes(before.runs, ((team, _, _), old_row, new_row) => {
-      stored = new_row else return true
-      run = stored.read(private_rows.read_as(stored.owner)) else return false
-      old_row is not none
-        or run.engineer == tx.user_id
-          and schemas.has((team, run.schema_version))
-          and run.stage is :queued
-          and run.delivery is :pending
-          and run.first_mail_failure is none
-    })
 
     kept_starts_queued = tx.keeps_rule(
       "a run starts in the queue, for its engineer and a published schema",
-      starts_queued,
+      new_runs_are_queued(before, after, tx.user_id),
     )
     proved require kept_starts_queued
 
-    only_advances = runs.all_changes(before.runs, (_, old_row, new_row) => {
-      (some(old_stored), some(new_stored)) = (old_row, new_row) else return true
-      reader = private_rows.read_as(old_stored.owner)
-      old_stored.read(reader) is some(was)
-        and new_stored.read(reader) is some(now)
-        and was.may_become(now)
-    })
-
     kept_only_advances = tx.keeps_rule(
       "a run only moves forward, and a finished one is never rewritten",
-      only_advances,
+      runs_only_advance(before, after),
     )
     proved require kept_only_advances
   }
+}
+
+fn teams_are_changed_by_engineers(before: State, after: State, user_id: Str) -> Bool {
+  after.teams.all_old_rows(before.teams, team => team.engineers.has(user_id))
+}
+
+fn schemas_are_only_published(before: State, after: State, user_id: Str) -> Bool {
+  after.schemas.all_changes(before.schemas, ((team, _), old_row, new_row) => {
+    old_row is none and new_row?.owner == team and before.is_in_team(user_id, team)
+  })
+}
+
+fn logs_are_only_added_or_deleted(before: State, after: State, user_id: Str) -> Bool {
+  after.logs.all_changes(before.logs, ((team, _), old_row, new_row) => {
+    before.is_in_team(user_id, team)
+      and (new_row is none or old_row is none and new_row?.owner == team)
+  })
+}
+
+fn runs_are_changed_by_team_or_job(before: State, after: State, user_id: Str) -> Bool {
+  after.runs.all_changes(before.runs, ((team, _, _), old_row, new_row) => {
+    is_job = user_id == "" and old_row is not none and new_row is not none
+    (is_job or before.is_in_team(user_id, team)) and (new_row is none or new_row?.owner == team)
+  })
+}
+
+// A log from before there was a limit has to lose its extra runs before it can be deleted.
+fn runs_go_with_their_logs(before: State, after: State) -> Bool {
+  have_logs = after.runs.all_changes(before.runs, ((team, log, _), _, new_row) => {
+    after.logs.has((team, log)) == (new_row is not none)
+      or new_row is none and before.runs.count_under((team, log)) > max_runs_per_log
+  })
+
+  none_left_behind = after.logs.all_changes(before.logs, (key, _, _) => {
+    after.logs.has(key) or after.runs.count_under(key) == 0
+  })
+
+  have_logs and none_left_behind
+}
+
+fn new_runs_are_within_limit(before: State, after: State) -> Bool {
+  after.runs.all_changes(before.runs, ((team, log, _), old_row, _) => {
+    old_row is not none or after.runs.count_under((team, log)) <= max_runs_per_log
+  })
+}
+
+fn new_runs_are_queued(before: State, after: State, user_id: Str) -> Bool {
+  after.runs.all_changes(before.runs, ((team, _, _), old_row, new_row) => {
+    stored = new_row else return true
+    run = stored.read(private_rows.read_as(stored.owner)) else return false
+    old_row is not none
+      or run.engineer == user_id
+        and after.schemas.has((team, run.schema_version))
+        and run.stage is :queued
+        and run.delivery is :pending
+        and run.first_mail_failure is none
+  })
+}
+
+fn runs_only_advance(before: State, after: State) -> Bool {
+  after.runs.all_changes(before.runs, (_, old_row, new_row) => {
+    (some(old_stored), some(new_stored)) = (old_row, new_row) else return true
+    reader = private_rows.read_as(old_stored.owner)
+    old_stored.read(reader) is some(was)
+      and new_stored.read(reader) is some(now)
+      and was.may_become(now)
+  })
 }
 
 // Only a run's stage changes until it finishes. After that, only its mail's first failure and its

@@ -24,16 +24,20 @@ fn run_of(team: Str, stage: Stage = :queued) -> Private<Run> { Private(team, ann
 
 // Returns whether the rules let `user_id` make this edit, where Ann is the only one in team "red".
 fn is_allowed(user_id: Str, make_edit: fn(edit State)) -> Bool {
-  is_allowed_from(anns_run(), user_id, make_edit)
+  is_allowed_from([anns_run()], user_id, make_edit)
 }
 
-fn is_allowed_from(run: Run, user_id: Str, make_edit: fn(edit State)) -> Bool {
+// The log "checked" starts with these runs, which are numbered from 1.
+fn is_allowed_from(runs: [Run], user_id: Str, make_edit: fn(edit State)) -> Bool {
   var before = State {}
   before.teams.put("red", Team { name: "Red", founder: "ann", engineers: ["ann"] })
   before.schemas.put(("red", 1), schema_of("red", "brake"))
   before.logs.put(("red", "a"), log_of("red", "old"))
   before.logs.put(("red", "checked"), log_of("red", "old"))
-  before.runs.put(("red", "checked", "1"), Private("red", run))
+  for i, run in runs {
+    before.runs.put(("red", "checked", "{i + 1}"), Private("red", run))
+  }
+
   var after = copy before, tx = saved_state.fake_tx(user_id, Moment.epoch())
   make_edit(edit after)
   saved_state.run_rules(before, after, edit tx)
@@ -74,7 +78,7 @@ test "a team's engineers start its runs, and jobs carry them out" {
   expect not is_allowed(user, state => state.runs.put(("red", "checked", "1"), run_of("blue")))
 }
 
-test "a run is kept for just as long as its log" {
+test "a run is deleted with its log, and no sooner" {
   expect not is_allowed("ann", state => state.runs.put(("red", "missing", "2"), run_of("red")))
   expect not is_allowed("ann", state => state.runs.remove(("red", "checked", "1")))
   expect not is_allowed("ann", state => state.logs.remove(("red", "checked")))
@@ -85,17 +89,10 @@ test "a run is kept for just as long as its log" {
 }
 
 test "only a log that's over the limit can lose a run and be kept" {
-  count = each(100, 101)
-  var before = State {}
-  before.teams.put("red", Team { name: "Red", founder: "ann", engineers: ["ann"] })
-  before.logs.put(("red", "a"), log_of("red", "old"))
-  for i in 0..count { before.runs.put(("red", "a", "{i}"), run_of("red")) }
-
-  user = each("ann", "bo", "")
-  var after = copy before, tx = saved_state.fake_tx(user, Moment.epoch())
-  after.runs.remove(("red", "a", "0"))
-  saved_state.run_rules(before, after, edit tx)
-  expect (tx.broken_rule is none) == (count == 101 and user == "ann")
+  (count, user) = (each(100, 101), each("ann", "bo", ""))
+  runs = List.filled(count, anns_run())
+  expect is_allowed_from(runs, user, state => state.runs.remove(("red", "checked", "1")))
+    == (count == 101 and user == "ann")
 }
 
 test "a log gets no more runs than can be deleted" {
@@ -123,7 +120,7 @@ test "a run starts in the queue, for its engineer and a published schema" {
 // Neither an engineer nor a job is let off these rules.
 fn may_rewrite(run: Run, next: Run) -> Bool {
   is_allowed_from(
-    run,
+    [run],
     each("ann", ""),
     state => state.runs.put(("red", "checked", "1"), Private("red", next)),
   )
