@@ -61,8 +61,8 @@ pub type Checker {
   claim every column: Column {
     @total.in_column(column) == frame_rules.count(@schema, @checked, column, only: none)
   }
-  claim @times.first == frame_rules.time_at(@checked, :first, only: none)
-  claim @times.last == frame_rules.time_at(@checked, :last, only: none)
+  claim @times.earliest == frame_rules.time_at(@checked, :earliest, only: none)
+  claim @times.latest == frame_rules.time_at(@checked, :latest, only: none)
   claim every controller in @controllers {
     silences.are_ends_of(controller.heard, controller.layout, @checked, @line_numbers)
   }
@@ -185,7 +185,7 @@ fn Controller.silence(self, log: Ends<Micros>, edge: Edge) -> Silence? {
 }
 
 fn Controller.silence_count(self, log: Ends<Micros>) -> Int {
-  Int(@silence(log, :first) is not none) + Int(@silence(log, :last) is not none)
+  Int(@silence(log, :earliest) is not none) + Int(@silence(log, :latest) is not none)
 }
 
 fn Controller.check(edit self, frame: Frame) -> Faults {

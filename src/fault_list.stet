@@ -23,8 +23,8 @@ pub spec fn for_lines(schema: Schema, lines: [List<u8>]) -> [u8] {
 pub spec fn for_silences(senders: [Sender], frames: [Frame?], line_numbers: [Int]) -> [u8] {
   last = senders.last() else return []
   for_silences(senders[..senders.size - 1], frames, line_numbers)
-    + silence_entry(last, frames, line_numbers, :first)
-    + silence_entry(last, frames, line_numbers, :last)
+    + silence_entry(last, frames, line_numbers, :earliest)
+    + silence_entry(last, frames, line_numbers, :latest)
 }
 
 pub spec fn silence_entry(
@@ -36,7 +36,7 @@ pub spec fn silence_entry(
   length = frame_rules.silence(layout, frames, edge) else return []
   at = frame_rules.index_at(frames, edge, only: layout.name) else return []
   place_words(at + 1, line_numbers.get(at) else 0, frames[at])
-    + (if edge is :first { ": silent for the first " } else { ": silent for the last " })
+    + (if edge is :earliest { ": silent for the first " } else { ": silent for the last " })
     + seconds(length)
     + "\n"
 }

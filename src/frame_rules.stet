@@ -100,7 +100,7 @@ pub spec fn faultless_count(schema: Schema, frames: [Frame?]) -> Int {
 }
 
 // The index of the earliest or the latest frame that's readable, or else of those from one sender.
-// Among equal times, it's the first in the file for a start, and the last for an end.
+// Among equal times, the earliest is the first in the file, and the latest is the last.
 pub spec fn index_at(frames: [Frame?], edge: Edge, only: Str?) -> Int? {
   claim if result is some(at) { 0 <= at < frames.size and frames[at] is not none }
 
@@ -110,7 +110,12 @@ pub spec fn index_at(frames: [Frame?], edge: Edge, only: Str?) -> Int? {
   if only is some(sender) and sender != next.sender { return so_far }
   at = so_far else return frames.size - 1
   held = frames[at] else return frames.size - 1
-  is_further = if edge is :first { next.micros < held.micros } else { next.micros >= held.micros }
+  is_further = if edge is :earliest {
+    next.micros < held.micros
+  } else {
+    next.micros >= held.micros
+  }
+
   if is_further { frames.size - 1 } else { so_far }
 }
 
@@ -123,12 +128,13 @@ pub spec fn silence(layout: Sender, frames: [Frame?], edge: Edge) -> Int? {
   pace = try pace_of(layout)
   own = try time_at(frames, edge, only: layout.name)
   log = try time_at(frames, edge, only: none)
-  length = if edge is :first { own - log } else { log - own }
+  length = if edge is :earliest { own - log } else { log - own }
   if length > pace.period + pace.tolerance { length } else { none }
 }
 
 pub spec fn silence_count(layout: Sender, frames: [Frame?]) -> Int {
-  Int(silence(layout, frames, :first) is not none) + Int(silence(layout, frames, :last) is not none)
+  Int(silence(layout, frames, :earliest) is not none)
+    + Int(silence(layout, frames, :latest) is not none)
 }
 
 pub spec fn is_tally_of(summary: Summary, schema: Schema, frames: [Frame?]) -> Bool {

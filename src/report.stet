@@ -171,8 +171,8 @@ fn list_silences(checker: Checker, summary: Summary) -> Text {
 
   var text = ""
   for at, sender in summary.senders {
-    text.add(silence_line(checker, at, sender.name, :first))
-    text.add(silence_line(checker, at, sender.name, :last))
+    text.add(silence_line(checker, at, sender.name, :earliest))
+    text.add(silence_line(checker, at, sender.name, :latest))
   }
 
   text
@@ -189,7 +189,7 @@ fn silence_line(checker: Checker, at: Size, sender: Str, edge: Edge) -> Text {
 
   Silence { place, micros } = checker.silence(at, edge) else return ""
   "frame {place.frame_number}, line {place.line_number}, time {place.time}, {sender}: "
-    + "silent for the {edge.name} {in_seconds(micros)}\n"
+    + "silent for the {edge.word_in_report} {in_seconds(micros)}\n"
 }
 
 fn describe_format(fault: FormatFault) -> Text {

@@ -5,7 +5,12 @@ import ./log_lines { Frame, Micros }
 import ./schema { Sender }
 import ./timing { Pace }
 
-pub type Edge = first | last
+// The two ends of a log go by time, and not by the order of its lines. A report names them as in
+// "silent for the first 0.500000 s".
+pub table Edge | word_in_report: Str {
+  earliest     | "first"
+  latest       | "last"
+}
 
 // Where a frame is in the log. The report repeats `time` as it was written.
 pub data Place { frame_number: Int, line_number: Int, time: Text, micros: Micros }
@@ -13,24 +18,27 @@ pub data Place { frame_number: Int, line_number: Int, time: Text, micros: Micros
 // `place` is the sender's earliest or latest frame, and `micros` is how far that is from the log's.
 pub data Silence { place: Place, micros: Int }
 
-// The earliest and the latest of the things seen so far. Of those at the same time, `first` is the
-// one that was seen first, and `last` is the one that was seen last.
-pub data Ends<T: Copy> { first: T? = none, last: T? = none }
+// The earliest and the latest of the things seen so far. Of those at the same time, `earliest` is
+// the one that was seen first, and `latest` is the one that was seen last.
+pub data Ends<T: Copy> { earliest: T? = none, latest: T? = none }
 
 pub fn Ends.see(edit self, take next: T, time_of: fn(T) -> Micros) {
-  if not (@first is some(first) and time_of(first) <= time_of(next)) { @first = copy next }
-  if not (@last is some(last) and time_of(last) > time_of(next)) { @last = next }
+  if not (@earliest is some(earliest) and time_of(earliest) <= time_of(next)) {
+    @earliest = copy next
+  }
+
+  if not (@latest is some(latest) and time_of(latest) > time_of(next)) { @latest = next }
 }
 
 pub fn find(pace: Pace, sender: Ends<Place>, log: Ends<Micros>, edge: Edge) -> Silence? {
   silence = match edge {
-    :first => {
-      place = try sender.first
-      Silence { place, micros: place.micros - try log.first }
+    :earliest => {
+      place = try sender.earliest
+      Silence { place, micros: place.micros - try log.earliest }
     }
-    :last => {
-      place = try sender.last
-      Silence { place, micros: (try log.last) - place.micros }
+    :latest => {
+      place = try sender.latest
+      Silence { place, micros: (try log.latest) - place.micros }
     }
   }
 
@@ -47,8 +55,8 @@ pub spec fn are_ends_of(
   opaque
 
   layout.period_ms is none
-    or is_place_of(heard.first, :first, layout.name, frames, line_numbers)
-      and is_place_of(heard.last, :last, layout.name, frames, line_numbers)
+    or is_place_of(heard.earliest, :earliest, layout.name, frames, line_numbers)
+      and is_place_of(heard.latest, :latest, layout.name, frames, line_numbers)
 }
 
 pub spec fn is_place_of(
@@ -82,12 +90,12 @@ pub proof fn others_change_no_ends(
 }
 
 pub proof fn times_follow(frames: [Frame?], next: Frame?) {
-  spec (first, last) = (
-    frame_rules.time_at(frames, :first, only: none),
-    frame_rules.time_at(frames, :last, only: none),
+  spec (earliest, latest) = (
+    frame_rules.time_at(frames, :earliest, only: none),
+    frame_rules.time_at(frames, :latest, only: none),
   )
-  claim frame_rules.time_at(frames + [next], :first, only: none)
-    == if next is some(it) { some(min(first else it.micros, it.micros)) } else { first }
-  claim frame_rules.time_at(frames + [next], :last, only: none)
-    == if next is some(it) { some(max(last else it.micros, it.micros)) } else { last }
+  claim frame_rules.time_at(frames + [next], :earliest, only: none)
+    == if next is some(it) { some(min(earliest else it.micros, it.micros)) } else { earliest }
+  claim frame_rules.time_at(frames + [next], :latest, only: none)
+    == if next is some(it) { some(max(latest else it.micros, it.micros)) } else { latest }
 }

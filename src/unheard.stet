@@ -92,8 +92,8 @@ proof fn unheard_has_no_tally(schema: Schema, frames: [Frame?], sender: Str) {
 proof fn ends_enclose_all(frames: [Frame?]) {
   claim every frame in frames {
     if frame is some(found) {
-      frame_rules.time_at(frames, :first, only: none) is some(start)
-        and frame_rules.time_at(frames, :last, only: none) is some(end)
+      frame_rules.time_at(frames, :earliest, only: none) is some(start)
+        and frame_rules.time_at(frames, :latest, only: none) is some(end)
         and start <= found.micros <= end
     }
   }
