@@ -1,18 +1,13 @@
 // Checks a log's frames against a schema, one at a time and in order.
 import ./counters { CounterFault, History }
 import ./frame_rules
-import ./log_lines { Frame, Micros }
+import ./log_lines { Frame }
 import ./schema { fits, IgnoreEntry, Schema, Sender }
-import ./silences { Edge, Ends, Place, Silence }
+import ./silences { Watcher }
 import ./tally { Column, Faults, FormatFault, SenderTally, Summary, Tally }
 import ./timing { Pace, pace_of, TimingFault }
 
-type Controller {
-  layout: Sender,
-  history: History,
-  tally: Tally = Tally {},
-  heard: Ends<Place> = Ends {},  // This is only kept if it has a period.
-}
+type Controller { layout: Sender, history: History, tally: Tally = Tally {} }
   claim @history.pace == pace_of(@layout)
 
 pub type Checker {
@@ -20,7 +15,7 @@ pub type Checker {
   pub readonly checked: ProofOnly<List<Frame?>> = proof_only([]),
   pub readonly line_numbers: ProofOnly<List<Int>> = proof_only([]),
   pub readonly frames: Int = 0,
-  times: Ends<Micros> = Ends {},  // of the readable frames
+  pub readonly watcher: Watcher,
   total: Tally = Tally {},
   controllers: List<Controller>,
   positions: Map<Text, Size>,  // where each name is in `controllers`
@@ -61,11 +56,8 @@ pub type Checker {
   claim every column: Column {
     @total.in_column(column) == frame_rules.count(@schema, @checked, column, only: none)
   }
-  claim @times.earliest == frame_rules.time_at(@checked, :earliest, only: none)
-  claim @times.latest == frame_rules.time_at(@checked, :latest, only: none)
-  claim every controller in @controllers {
-    silences.are_ends_of(controller.heard, controller.layout, @checked, @line_numbers)
-  }
+  claim @watcher.layouts == @schema.senders
+  claim @watcher.frames == @checked and @watcher.line_numbers == @line_numbers
 
 pub fn Checker.new(schema: Schema) -> Checker {
   claim result.frames == 0 and result.schema == schema and result.checked.size == 0
@@ -74,7 +66,13 @@ pub fn Checker.new(schema: Schema) -> Checker {
   for at, sender in schema.senders { positions[sender.name] = at }
   controllers =
     schema.senders.map(layout => Controller { layout, history: History(pace_of(layout)) })
-  Checker { schema: proof_only(schema), controllers, positions, ignore: schema.ignore else [] }
+  Checker {
+    schema: proof_only(schema),
+    watcher: Watcher(schema.senders),
+    controllers,
+    positions,
+    ignore: schema.ignore else [],
+  }
 }
 
 // Checks and counts the log's next frame, which is none if it couldn't be read.
@@ -84,63 +82,24 @@ pub fn Checker.check(edit self, frame: Frame?, line_number: Int) -> Faults {
   claim @checked == old @checked + [frame] and @schema == old @schema
   claim @line_numbers == old @line_numbers + [line_number]
 
-  proof silences.times_follow(@checked, frame)
-  prove every controller in @controllers {
-    if frame?.sender != some(controller.layout.name[..]) {
-      silences.are_ends_of(
-        controller.heard,
-        controller.layout,
-        @checked + [frame],
-        @line_numbers + [line_number],
-      )
-    }
-  } by {
-    silences.others_change_no_ends(
-      controller.heard, controller.layout, @checked, @line_numbers, frame, line_number,
-    )
-  }
-
-  faults = match frame {
-    none => Faults { format: :unreadable }
-    some(found) => match @positions.get(found.sender) {
+  @frames += 1
+  faults = if frame is some(found) {
+    position = @positions.get(found.sender)
+    @watcher.hear(found, position, @frames, line_number)
+    match position {
+      some(at) => @controllers[at].check(found)
       none if @ignore.any(entry => fits(entry, found.sender)) => Faults { is_ignored: true }
       none => Faults { format: :unknown_sender }
-      some(at) => {
-        @controllers[at].hear(found, @frames + 1, line_number, @checked, @line_numbers)
-        @controllers[at].check(found)
-      }
     }
+  } else {
+    @watcher.pass_unreadable(line_number)
+    Faults { format: :unreadable }
   }
 
-  prove every controller in @controllers {
-    silences.are_ends_of(
-      controller.heard,
-      controller.layout,
-      @checked + [frame],
-      @line_numbers + [line_number],
-    )
-  } by {
-    cases frame?.sender == some(controller.layout.name[..])
-  }
-
-  if frame is some(found) { @times.see(found.micros, time => time) }
-  @line_numbers = proof_only(@line_numbers + [line_number])
-  @checked = proof_only(@checked + [frame])
-  @frames += 1
   @total.add(faults)
+  @checked = proof_only(@checked + [frame])
+  @line_numbers = proof_only(@line_numbers + [line_number])
   faults
-}
-
-// The silence of the schema's sender at this position, if the log ends here.
-pub fn Checker.silence(self, at: Size, edge: Edge) -> Silence? {
-  proved require at < @schema.senders.size
-  spec layout = @schema.senders[at]
-  claim result?.micros == frame_rules.silence(layout, @checked, edge)
-  claim if result is some(found) {
-    silences.is_place_of(found.place, edge, layout.name, @checked, @line_numbers)
-  }
-
-  @controllers[at].silence(@times, edge)
 }
 
 pub fn Checker.summary(self) -> Summary {
@@ -153,39 +112,12 @@ pub fn Checker.summary(self) -> Summary {
   claim result.adds_up()
   claim frame_rules.is_tally_of(result, @schema, @checked)
 
-  senders = @controllers.map(it => SenderTally {
-    name: it.layout.name,
-    tally: Tally { ..it.tally, silences: it.silence_count(@times) },
+  senders = List.filled_by(@controllers.size, at => SenderTally {
+    name: @controllers[at].layout.name,
+    tally: Tally { ..@controllers[at].tally, silences: @watcher.silence_count(at) },
   })
 
   Summary { total: Tally { ..@total, silences: senders.sum(it => it.tally.silences) }, senders }
-}
-
-fn Controller.hear(
-  edit self,
-  frame: Frame,
-  frame_number: Int,
-  line_number: Int,
-  before: ProofOnly<List<Frame?>>,
-  line_numbers: ProofOnly<List<Int>>,
-) {
-  proved require frame.sender == @layout.name
-    and frame_number == before.size + 1
-    and line_numbers.size == before.size
-  proved require silences.are_ends_of(@heard, @layout, before, line_numbers)
-  claim silences.are_ends_of(@heard, @layout, before + [some(frame)], line_numbers + [line_number])
-
-  if @layout.period_ms is none { return }
-  place = Place { frame_number, line_number, time: frame.time, micros: frame.micros }
-  @heard.see(place, it => it.micros)
-}
-
-fn Controller.silence(self, log: Ends<Micros>, edge: Edge) -> Silence? {
-  silences.find(try @history.pace, @heard, log, edge)
-}
-
-fn Controller.silence_count(self, log: Ends<Micros>) -> Int {
-  Int(@silence(log, :earliest) is not none) + Int(@silence(log, :latest) is not none)
 }
 
 fn Controller.check(edit self, frame: Frame) -> Faults {

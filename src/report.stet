@@ -187,7 +187,7 @@ fn silence_line(checker: Checker, at: Size, sender: Str, edge: Edge) -> Text {
     edge,
   )
 
-  Silence { place, micros } = checker.silence(at, edge) else return ""
+  Silence { place, micros } = checker.watcher.silence(at, edge) else return ""
   "frame {place.frame_number}, line {place.line_number}, time {place.time}, {sender}: "
     + "silent for the {edge.word_in_report} {in_seconds(micros)}\n"
 }
