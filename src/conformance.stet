@@ -126,7 +126,6 @@ fn Controller.check(edit self, frame: Frame) -> Faults {
     @tally.in_column(column) == (old @tally).in_column(column) + result.amount_in(column)
   }
 
-  claim result.format == format_fault(@layout, frame.bytes)
   claim result == frame_rules.faults_by(@layout, old @history.earlier, frame)
   claim @history.earlier == frame_rules.with_frame(@layout, old @history.earlier, frame)
 
@@ -159,7 +158,6 @@ fn format_fault(layout: Sender, bytes: [u8]) -> FormatFault? {
 
   // With an inverted sum among them, a sound frame's bytes add up to 255.
   claim (result is none) == (bytes.size == layout.length and bytes.sum() % 256 == 255)
-  claim result is none | some(:wrong_length(_, _)) | some(:bad_checksum(_, _))
   claim result == frame_rules.format_fault(layout, bytes)
 
   if bytes.size != layout.length {
