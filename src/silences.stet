@@ -73,7 +73,6 @@ pub fn Watcher.hear(edit self, frame: Frame, position: Size?, frame_number: Int,
     @senders[at].heard.see(place, it => it.micros)
   }
 
-  proof times_follow(@frames, frame)
   @frames = proof_only(@frames + [some(frame)])
   @line_numbers = proof_only(@line_numbers + [line_number])
 }
@@ -146,15 +145,4 @@ pub spec fn is_place_of(
     and frame.sender == sender
     and frame.time == found.time
     and frame.micros == found.micros
-}
-
-proof fn times_follow(frames: [Frame?], next: Frame?) {
-  spec (earliest, latest) = (
-    frame_rules.time_at(frames, :earliest, only: none),
-    frame_rules.time_at(frames, :latest, only: none),
-  )
-  claim frame_rules.time_at(frames + [next], :earliest, only: none)
-    == if next is some(it) { some(min(earliest else it.micros, it.micros)) } else { earliest }
-  claim frame_rules.time_at(frames + [next], :latest, only: none)
-    == if next is some(it) { some(max(latest else it.micros, it.micros)) } else { latest }
 }
