@@ -1,16 +1,73 @@
 # Bus Log Conformance Mailer
 
-An HTTP service that checks a vehicle bus log against a team's frame schema, in the background. It
-checks each frame's length, checksum, rolling counter and timing, and mails the engineer a summary with
-the full report attached. Logs are kept, so that they can be run again against a newer schema.
+Test-rig engineers record hours of traffic from a vehicle's bus, and need to know whether every controller
+followed their team's frame schema. This HTTP service tells them. An engineer uploads a log, and the service
+checks each frame's length, checksum, rolling counter and timing in the background. It then mails the
+engineer a summary with the full report attached. It keeps the log, so that it can be run again against a
+newer schema.
+
+The faults that a report lists and their tally are proved correct for every log, and so are the rules about
+who can change a team's data. Mailing the report is only tested. The last two sections give the details.
 
 **It's for a network of trusted colleagues.** Anyone who can reach it can sign up, and its limits are for
 each team, so one account can slow it down or fill its memory for everyone.
 
-## Running it
+## Checking a log
+
+This example needs `jq`, and `curl` 7.82 or later. Paste each part into the same shell, in the project's folder.
+
+First build the server and start it on a new data folder. With `SMTP=log`, it prints its mail and sends none.
 
     stet build
-    SMTP=log MAIL_FROM=rig@example.com tmp/main
+    DATA=$(mktemp -d) SMTP=log MAIL_FROM=rig@example.com tmp/main > server.log 2>&1 &
+    server=$! url=http://127.0.0.1:8080
+    curl -s --retry 5 --retry-connrefused $url/healthz > /dev/null
+
+Sign up with the code that it mails you, and start a team.
+
+    curl -s $url/codes --json '{"email": "ann@example.com"}'
+    until code=$(grep -o 'for an hour: [a-z0-9-]*' server.log); do sleep 1; done
+    form='{"email": "ann@example.com", "password": "a long password", "code": "'${code##* }'"}'
+    token=$(curl -s $url/join --json "$form" | jq -r .token)
+    api() { curl -s --oauth2-bearer "$token" "$@"; }
+    team=$url/teams/$(api $url/teams --json '{"name": "Chassis"}' | jq -r .id)
+
+Publish version 1 of the team's schema, and upload a log. This log's counter wraps from 15 to 0, and then
+one frame is replayed and one is dropped.
+
+    schema='{"senders": [{"name": "brake", "length": 3, "counter_byte": 0, "checksum_byte": 2}]}'
+    api $team/schemas --json "$schema" > /dev/null
+    printf '0.00 brake 0f11df\n0.01 brake 0011ee\n0.02 brake 0011ee\n0.03 brake 0211ec\n' > rig.log
+    run=$team/logs/$(api "$team/logs?name=rig.log&schema=1" -X POST -T rig.log | jq -r '.log + "/runs/" + .run')
+
+The upload starts a run, which is one check of a log against one version of the schema. Wait for the run to
+finish, download its report, and stop the server.
+
+    while [ "$(api $run | jq -r .status)" = queued ]; do sleep 1; done
+    api $run/report | gunzip
+    kill $server
+
+The report has a line for each fault, and then a tally for each sender. The mail has this same report attached.
+
+    Bus log conformance report
+    Log: rig.log
+    Schema version: 1
+
+    Faults
+    frame 3, line 3, time 0.02, brake: replay
+    frame 4, line 4, time 0.03, brake: 1 frame dropped after counter 0
+
+    Tally
+    sender   frames  ok  unreadable  unknown  length  checksum  replay  stuck  after-gap  dropped
+    brake         4   2           0        0       0         0       1      0          1        1
+    (other)       0   0           0        0       0         0       0      0          0        0
+    (total)       4   2           0        0       0         0       1      0          1        1
+
+    Result: faults in 2 of 4 frames
+
+## Settings
+
+The server reads these from its environment. It won't start without `SMTP` and `MAIL_FROM`.
 
 | Setting | Meaning |
 |-|-|
@@ -19,34 +76,37 @@ each team, so one account can slow it down or fill its memory for everyone.
 | `SMTP_LOGIN` | user:password@HOST, if the relay needs a login |
 | `SMTP_TLS` | `false` for a relay on this machine that has no TLS |
 | `MAX_ATTACHMENT_BYTES` | The largest compressed report to attach, by default 15,000,000 |
-| `TEAM_QUOTA_BYTES` | A team's room for logs, and again for reports, by default 100 GiB |
+| `TEAM_QUOTA_BYTES` | A team's quota for its logs, and again for its reports, by default 100 GiB |
 | `HOST`, `PORT`, `DATA` | Where it listens and keeps its data, by default 127.0.0.1, 8080 and data/ |
+| `HOSTS` | The names that it's called by, such as `rig.example.com`. Any other name with a dot gets 421. Set this if other machines can reach it |
+| `STET_MEMORY` | Its memory limit, such as `2G`, by default the container's limit or all of the machine's memory |
 
-Data from any earlier version still opens. Going back to one takes a backup.
+If a report is too large to attach, or the relay refuses it or has been failing on it for an hour, the summary
+is mailed with the path to download the report from.
 
-## Using it
+The server opens data that any earlier version saved. To go back to an earlier version, you need a backup.
 
-Sign up with the code that's mailed to you. Replace each word in capitals with what came back earlier.
+## Routes
 
-    curl 127.0.0.1:8080/codes --json '{"email": "ann@example.com"}'
-    curl 127.0.0.1:8080/join --json '{"email": "ann@example.com", "code": "CODE", "password": "a long password"}'
-    curl 127.0.0.1:8080/teams --oauth2-bearer TOKEN --json '{"name": "Chassis"}'
+| Route | What it does |
+|-|-|
+| `POST /codes`, `/join`, `/login`, `/logout` | Accounts. Logging in takes `email` and `password` |
+| `POST`, `GET /teams` | Starts a team, or lists yours |
+| `POST`, `GET /teams/:team/engineers` | Adds a colleague by `email`, or lists them. `DELETE …/:id` removes one |
+| `POST`, `GET /teams/:team/schemas` | Publishes the next version, or lists them. `GET …/:version` shows one |
+| `POST`, `GET /teams/:team/logs` | Uploads and checks a log, or lists them. `DELETE …/:log` deletes one with its reports |
+| `POST`, `GET /teams/:team/logs/:log/runs` | Runs the log again, as with `{"schema": 2}`, or lists its runs |
+| `GET /teams/:team/logs/:log/runs/:run` | The run's `status`, `result`, `tally` and `mail`. `…/report` is its report |
+| `GET /healthz` | Whether the server is ready |
 
-Publish a schema, and upload a log. This one wraps, replays a frame, and then drops one.
+Teams, logs and runs are listed in pages: pass a reply's `next` as `?from=`. A write that's sent again
+with the same `idempotency-key` header is only done once.
 
-    curl 127.0.0.1:8080/teams/TEAM/schemas --oauth2-bearer TOKEN --json '{"senders": [{"name": "brake", "length": 3, "counter_byte": 0, "checksum_byte": 2}]}'
-    printf '0.00 brake 0f11df\n0.01 brake 0011ee\n0.02 brake 0011ee\n0.03 brake 0211ec\n' > rig.log
-    curl '127.0.0.1:8080/teams/TEAM/logs?name=rig.log&schema=1' --oauth2-bearer TOKEN -X POST -T rig.log
+## Logs and schemas
 
-The report comes by mail, and can be downloaded too. If the relay refuses it, or has been failing on it for
-an hour, the summary comes with the path to download it from.
-
-    curl -s 127.0.0.1:8080/teams/TEAM/logs/LOG/runs/RUN/report --oauth2-bearer TOKEN | gunzip
-
-It has a line for each fault, and then a tally for each sender:
-
-    frame 3, line 3, time 0.02, brake: replay
-    frame 4, line 4, time 0.03, brake: 1 frame dropped after counter 0
+**A log** is text, of up to 4 GiB. Each line has a frame's time in seconds, its sender's name and its
+bytes in hex. Blank lines and lines that start with `#` are skipped. Under a schema with any period, times
+are read to the microsecond, and have to be under 10^12 seconds.
 
 **A schema** lists up to 256 senders. Each has a `name`, a `length` of 2 to 1,024 bytes, and the
 positions of its `checksum_byte` and `counter_byte`, counted from 0. The counter is the low half of its
@@ -62,7 +122,8 @@ NOTES.md has the exact rules.
     frame 22, line 22, time 0.614, brake: silent for the last 3599.386000 s
 
 The log starts at its earliest time and ends at its latest, wherever those lines are. So all of its senders,
-even ignored ones, have to share one clock: a sender on another clock can't be told from a real silence.
+even ignored ones, have to share one clock: a sender on another clock can't be told from a real silence. One
+that stamps its lines in milliseconds since 1970 is over the limit on times, so each of them is unreadable.
 
 **Other people's senders** can be ignored, as with `"ignore": ["tester", "0x7E*"]` beside `senders`. The list
 has up to 256 entries. Each is a sender's name, or up to 63 of a name's characters and then a `*`, which
@@ -72,31 +133,29 @@ An unreadable line is never ignored, and nor is a sender that's in the schema.
 
     Result: conforms, with no faults in 5 frames; 2 frames ignored
 
-**A log** is text, of up to 4 GiB. Each line has a frame's time in seconds, its sender's name and its
-bytes in hex. Blank lines and lines that start with `#` are skipped. Under a schema with any period, times
-are read to the microsecond, and have to be under 10^12 seconds.
+## Limits of size and speed
 
-| Route | What it does |
-|-|-|
-| `POST /codes`, `/join`, `/login`, `/logout` | Accounts. Logging in takes `email` and `password` |
-| `POST`, `GET /teams` | Starts a team, or lists yours |
-| `POST`, `GET /teams/:team/engineers` | Adds a colleague by `email`, or lists them. `DELETE …/:id` removes one |
-| `POST`, `GET /teams/:team/schemas` | Publishes the next version, or lists them. `GET …/:version` shows one |
-| `POST`, `GET /teams/:team/logs` | Uploads and checks a log, or lists them. `DELETE …/:log` deletes one with its reports |
-| `POST`, `GET /teams/:team/logs/:log/runs` | Runs the log again, as with `{"schema": 2}`, or lists its runs |
-| `GET /teams/:team/logs/:log/runs/:run` | The run's `status`, `result`, `tally` and `mail`. `…/report` is its report |
-| `GET /healthz` | Whether the server is ready |
-
-**A log can have 100 runs,** counting its first. A further one gets 409, so upload the log again.
-
-Teams, logs and runs are listed in pages: pass a reply's `next` as `?from=`. A write that's sent again
-with the same `idempotency-key` header is only done once.
+- A log can have 100 runs, counting its first. A further one gets 409, so upload the log again.
+- A log of 4 GiB has about 135 million frames. Checking one took 20 to 30 s and under 30 MB of memory, or
+  about 1 to 2 minutes (56 to 126 s) when every frame was a fault. slow/largest_log.py measures the times.
+- An ignore list is tried an entry at a time. A 4 GiB log that's nearly all ignored took under 20 s with one
+  entry, and 57 to 143 s with 256, so use a `*` where you can.
+- Four runs are checked at a time, and at most two of them are one team's. So two busy teams hold up every
+  other team's run, however small it is, until one of their four ends.
+- Those four runs get about one core's worth of time between them, so each one slows the others.
+- Finished runs are kept in memory, and with 256 senders a team's 10,000 take about 550 MB. Once memory is
+  full, every team's uploads get 507, until logs are deleted or `STET_MEMORY` is raised.
+- When memory is short, a team with a long backlog, of about 500 runs, can get 503 for an upload.
+- With `STET_MEMORY=64M` and a backlog of mail, a delete can get 507 for a few seconds, and then works.
 
 ## Limits of the replay rule
 
 A copy of a frame from n counts back has the same counter as a gap of 16−n steps, and a sender whose data
 doesn't change repeats every frame on each lap. So an older copy is only called a replay if the sender's
 data has moved on since, and some replays and gaps are taken for each other.
+
+A counter is believed even if its frame's checksum is wrong, so one flipped bit can look like 16 drops. That's
+the tally for the counters 0, 1, 10 and 3, where the 10 is a damaged 2, with a period or without.
 
 **Without a period:**
 
@@ -120,7 +179,7 @@ data has moved on since, and some replays and gaps are taken for each other.
 
 ## What's proved
 
-**A log's faults and tally,** for any schema and any bytes, however they're cut into chunks.
+**A log's faults and tally** are proved for any schema and any bytes, however they're cut into chunks.
 src/frame_rules.stet and src/fault_list.stet say exactly what those have to be.
 
 - Every line that isn't blank or a comment is one frame, with the time, sender and bytes that it spells,
@@ -159,18 +218,18 @@ These proofs stop at the report's writer. The rest is only tested: giving it the
 that were asked for, the result's other words and its numbers, laying out the tally in the report or a mail,
 printing a checksum in hex, saving the tally and the report with the right run, and mailing them.
 
-**Stored data,** for every route and background job. Each change is also checked against these rules
-before it's saved. They cover the records of logs and reports, and leave the files' bytes to the library.
+**The rules about stored data** are proved for every route and background job, and each change is also checked
+against them before it's saved. They cover the records of logs and reports, and not the files' bytes.
 
 - Only a team's engineers change the team, add to it or delete its logs. A job can only move a run forward.
 - Schemas and logs are never edited, and a log is never given more than 100 runs.
-- A run is kept for just as long as its log, unless that has more than 100 from before there was a limit.
+- A run is deleted with its log, and no sooner unless the log has more than 100 runs.
 - A run starts in the queue, for the engineer who asked and a published schema version. Those two and its
   date never change.
 - Once a run has finished, its tally and report, or its failure, never change. What became of its mail is
   recorded once. Each job checks this as it runs, and stops if the run is at the wrong stage.
 
-**Privacy.** These take sign-in on trust, and that each handler passes on its real caller.
+**A team's privacy** is proved on the assumption that sign-in works, and that each handler passes on its real caller.
 
 - A team's schemas, logs and runs can only be opened for one of its engineers, by a background job, or to
   check a change against the rules above.
@@ -182,28 +241,27 @@ All of the proofs are about calls that return, and assume that the library's sto
 
 ## What's only tested
 
-- That valid requests are accepted, and that an accepted upload is kept and its report mailed to the
-  right engineer, through crashes and outages.
-- That a period, a tolerance or an ignore list that breaks the schema's rules gets 400, and that a schema
-  is fetched as it was published.
-- That with no ignore list, or an empty one, a report's tally and a mail are laid out as they were before.
-- That the summary comes within two hours if the report can't be mailed, and that the report still comes
-  after the relay has been failing on all mail.
-- That no mail goes to an engineer who has left the team, or about a log that has been deleted.
-- That a run is given up after 6 hours and a mail after 3 days, and that a damaged log gets no report.
-- That a run waits for as long as the disk lacks room for its report. That it waits out full memory too was
-  only tried by hand.
-- The limits on teams, engineers, schema versions, a team's runs and disk space.
-- That a log with 100 runs can be deleted, even when memory or the disk is full. Deleting an older one with
-  thousands was tried by hand.
-- That a team's own lists, and the replies to its writes, show nothing of another team's rows. How long a
-  reply takes isn't checked.
-- That another team's run doesn't wait for one team's backlog. It can be slowed by it.
+- Valid requests are accepted. An accepted upload is kept, and its report is mailed to the right engineer,
+  through crashes and outages.
+- Signing up takes the mailed code, logging in takes the right password, and logging out ends just that session.
+- A period, a tolerance or an ignore list that breaks the schema's rules gets 400, and a schema is fetched as
+  it was published.
+- A report's table and a mail show each count under its own name. With no ignore list, or an empty one,
+  neither mentions ignored frames.
+- The summary comes within two hours if the report can't be mailed, unless dozens are stalled at once. The
+  report still comes after the relay has been failing on all mail.
+- No mail goes to an engineer who has left the team, or about a log that has been deleted.
+- A run that keeps failing is given up after 6 hours, and a mail after 3 days. A damaged log gets no report.
+- A run waits for as long as the disk lacks room for its report.
+- The limits on teams, engineers, schema versions, a team's runs and disk space are kept.
+- A log with 100 runs can be deleted, even when memory or the disk is full.
+- A team's own lists, and the replies to its writes, show nothing of another team's rows. How long a reply
+  takes isn't checked.
+- Another team's run doesn't wait for one team's backlog, though it can be slowed by it.
 
-No test uses a real relay with TLS or a login. The compiler checks that older data can still be read, and
-opening it was tried by hand. test/timing_model.py compares reports with a plain model of the rules.
+A few things were only tried by hand: using a relay with STARTTLS and a login, opening older data, a run's
+wait while memory is full, and deleting a log that has thousands of runs. Nobody has tried a relay on port 465,
+or a `HOST` that other machines can reach. A full disk and a clock that jumps were only simulated.
 
-slow/largest_log.py checks a log of 4 GiB, or 135 million frames. On four cores that took about 30 s,
-or 80 s when every frame was a fault, with periods or without, in under 30 MB of memory. An ignore list is
-tried an entry at a time, so with 256 entries an ignored frame can take longer than a fault
-does. Finished runs are kept in memory, and with 256 senders a team's 10,000 take about 550 MB.
+`stet prove` checks the proofs, and `stet test --scripts` runs the tests. Among those, test/timing_model.py
+compares reports with a plain model of the rules, and test/readme_example.py runs the example above.
