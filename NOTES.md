@@ -6,37 +6,33 @@ None.
 ## Rules that must always hold
 1. A frame's checksum is its other bytes added up one by one, modulo 256, and inverted.
 2. A counter's wrap from 15 to 0 is a step like any other, and never itself a fault.
-3. A gap of k steps is reported as k−1 dropped frames.
+3. A gap of k steps is reported as k−1 dropped frames. When the clock and the counter agree on the gap, as
+   they can for up to a day, that holds for any k and any data, unless the frame repeats the one before the gap.
 4. A repeated counter value with an identical payload is reported as a replay, never as a drop. A copy
    from n counts back has the same counter as a gap of 16−n steps, so "Counters" below says which it is.
 5. Every frame in my log appears exactly once in the report's tally.
-6. Once my upload is accepted, the log is kept and I get its report, even if the server crashes.
+6. Once my upload is accepted, the log is kept and I get its report, even if the server crashes. No run is
+   ever given up for lack of room on the disk.
 7. Nobody outside my team sees or changes our logs, schemas or reports.
 8. A finished run's schema version, engineer, tally and report never change.
 9. Whatever the order of its lines, a log never conforms if a sender with a period goes unheard for longer
    than its period plus tolerance, between the log's earliest and latest times.
-10. When the clock and the counter agree on a gap, every lost frame is counted, whatever the data, unless
-    the frame repeats the one before the gap. They can only agree on a gap of up to a day.
-11. An ignored frame is never reported as a fault.
-12. With no `ignore` list, or an empty one, reports and mails are exactly as they were before there were lists.
-13. A run is never given up for lack of room on the disk.
-14. Within the limits, deleting a log never fails because of its runs.
+10. An ignored frame is never reported as a fault.
+11. Within the limits, deleting a log never fails because of its runs.
 
 ## Other rules
 ### Frames
-- Frames are numbered from 1. Any line that isn't blank or a comment is a frame, even if it's unreadable. So is any line over 64 KiB, not counting its LF or CR LF.
-- A frame's payload is all of it but its counter and its checksum.
+- Frames are numbered from 1. A line's limit of 64 KiB doesn't count its LF or CR LF.
 - A frame of the wrong length doesn't have its checksum checked. If it's too short to have a counter, the next frame shows a gap.
-- Times are read exactly to the microsecond, dropping later digits. Under a schema with any period, a frame whose time is 10^12 seconds or more is unreadable, whoever sent it.
+- A time's digits after the microseconds are dropped, and not rounded.
 
 ### Ignored frames
-- A frame is ignored if it's readable, its sender isn't in the schema, and an entry of the schema's `ignore` list fits that sender's name.
 - A run always shows `ignored`, in each sender's tally too, where it's 0. A report only has that column, as its last, if the list has an entry.
 - The result's number of frames includes the ignored ones. If there are any, it ends with their count, whatever else it says.
 
 ### Counters
 - A sender's first frame may have any counter.
-- Each later frame is judged against its sender's latest frame that had a counter and wasn't a replay. A counter is believed even if its frame's length or checksum is wrong.
+- Each later frame is judged against its sender's latest frame that had a counter and wasn't a replay. A counter is believed even if its frame's length is wrong.
 - A frame's distance is its time minus that frame's, and n is the distance in periods, rounded to the nearest, halves up. The first rule that fits decides:
   1. The same counter and payload as that frame is a replay, whatever the time.
   2. If the sender has a period, n is at least 1, the distance is at most a day, and n steps lead to this counter, the frame is n steps on, with n−1 dropped.
@@ -48,7 +44,7 @@ None.
 - A frame is due at a distance of one period for each step, or one period if its counter is stuck. If it misses by more than the tolerance, it's early or late by the whole of the miss.
 - A schema is shown as it was published, so a tolerance that was left out isn't shown. A null period or tolerance gets 400.
 - Replays, and frames with no counter or no earlier one, aren't timed.
-- The log starts at the earliest time of any readable frame and ends at the latest, whoever sent them, ignored or not, and wherever they are in the file. Counters and timing follow the file's order.
+- Counters and timing follow the file's order, even where its times don't.
 - A sender's earliest frame is listed with a silence if it's more than period plus tolerance after the start, and its latest if it's that long before the end. Either may be a replay or a damaged frame. A sender that sent nothing has no silences.
 - Among frames with equal times, the earliest is the first in the file, and the latest is the last.
 
@@ -56,20 +52,17 @@ None.
 - A frame's faults are listed in the order format, counter, timing, and it's tallied under the first. Silences follow all other faults, in the schema's order, start before end.
 - Dropped frames aren't in the log, so they're counted beside the tally's frames. The frame that shows the gap is tallied as "after a gap".
 - Silences are counted beside the frames too, so a frame that's listed with one can be "ok". The result mentions them.
-- A log only "conforms" if it has no faults and no silences, and every sender in the schema is in it.
 - A run's tally always has `early`, `late` and `silences`. A report only has those columns if its schema has a period, and a mail only names the counts that aren't 0.
 
 ### Mail, runs and teams
 - A report of up to 1 MiB is attached as text, and a larger one is compressed with gzip.
-- If the report is over `MAX_ATTACHMENT_BYTES`, or the relay refuses it for good, the summary is mailed with the path to download it from.
-- Once a report's mail has been failing for an hour, the summary is mailed in the same way, if the relay will take it, and comes within two hours of the first failure. Up to eight mails are tried at a time, so it can be later if the relay keeps dozens of reports waiting for minutes each.
-- A relay that's down or is deferring all mail gets the full report once it's back. If it recovers in the middle of a try, the summary may come just before the report, and the run's `mail` is `sent`.
+- Up to eight mails are tried at a time. So a summary that's due within two hours of its report's first failure can be later, if the relay keeps dozens of reports waiting for minutes each.
+- If a relay that's failing on all mail recovers in the middle of a try, the summary may come just before the report, and the run's `mail` is `sent`.
 - The mail goes to the engineer who started the run, unless they leave the team or the log is deleted before the mail has been handed to the relay. After a crash it may come twice, with the same Message-ID.
-- A run that keeps failing is given up after 6 hours, or at once if the team's quota has no room for its report, and the engineer is mailed why. A mail is given up after 3 days. Both times count from the first failure.
+- A run fails at once if its report would go over the team's quota. Whenever a run fails, the engineer is mailed why.
+- A run's 6 hours and a mail's 3 days count from its first failure.
 - A run stays queued for as long as the disk lacks room for its report or can't be written, or the server's memory is full. It looks for room at least every 10 minutes, and its 6 hours start afresh after such a wait.
-- Four runs are checked at a time, and at most two of them are one team's.
-- Anyone who can reach the service and confirm an address can sign up and start a team. There's no way to reset a password or to delete an account or a team.
+- There's no way to reset a password or to delete an account or a team.
 - A team's engineers all have the same rights, and the last one can't leave. They can add anyone who has signed up, without asking them, which also shows whether an address has an account.
 - An engineer can start 20 teams. A team can have 200 engineers, 1,000 schema versions and 10,000 runs.
-- A log that got more than 100 runs before there was a limit keeps them, and can be deleted too. Its oldest runs go first, so if that's cut short, it keeps at least its newest 100, and can be deleted again.
-- The limits are for each team, and not for each account, so one engineer's teams can take all four workers or fill the server's memory, where runs are kept. Every team's uploads then get 507, until logs are deleted or `STET_MEMORY` is raised.
+- A log in older data that has more than 100 runs keeps them, and can be deleted too. Its oldest runs go first, so if that's cut short, it keeps at least its newest 100, and can be deleted again.

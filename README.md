@@ -141,7 +141,7 @@ An unreadable line is never ignored, and nor is a sender that's in the schema.
 - An ignore list is tried an entry at a time. A 4 GiB log that's nearly all ignored took under 20 s with one
   entry, and 57 to 143 s with 256, so use a `*` where you can.
 - Four runs are checked at a time, and at most two of them are one team's. So two busy teams hold up every
-  other team's run, however small it is, until one of their four ends.
+  other team's run, however small it is, until one of their four ends. Both can be one engineer's.
 - Those four runs get about one core's worth of time between them, so each one slows the others.
 - Finished runs are kept in memory, and with 256 senders a team's 10,000 take about 550 MB. Once memory is
   full, every team's uploads get 507, until logs are deleted or `STET_MEMORY` is raised.
