@@ -23,7 +23,7 @@ import ./teams
 import ./versions
 
 // These hold only proofs, which nothing calls. Importing them makes their claims part of this
-// program, so that it can't be released unless they're proved.
+// program, so that they're proved even by a command that names only this file.
 import ./ignoring
 import ./privacy
 import ./unheard
